@@ -1,0 +1,87 @@
+// The stored versions of every sensor. A reading is identified by its sensor and the time when it
+// was taken, and may arrive after newer ones.
+
+pub type Value = Decimal(6)
+pub data Reading { sensor: Text, taken: Moment, value: Value }
+
+data Version { taken: Moment, value: Value }
+
+// One sensor's versions, oldest first.
+type History { versions: List<Version> = [] }
+  claim every i in 0..@versions.size {
+    every j in 0..i { @versions[j].taken < @versions[i].taken }
+  }
+
+pub type Readings { histories: Map<Text, History> = Map() }
+
+// A reading conflicts with one that has the same sensor and time, but another value.
+pub type Addition = added | repeated | conflicting
+
+fn History.count_up_to(self, limit: Moment) -> Int {
+  claim 0 <= result <= @versions.size
+  claim every i in 0..@versions.size { (i < result) == (@versions[i].taken <= limit) }
+
+  @versions.partition_point(version => version.taken <= limit)
+}
+
+fn History.add(edit self, version: Version) -> Addition {
+  claim every other: Version {
+    @versions.has(other) == ((old @versions).has(other) or (result is :added and other == version))
+  }
+
+  at = @count_up_to(version.taken)
+  if at > 0 and @versions[at - 1].taken == version.taken {
+    return if @versions[at - 1].value == version.value { :repeated } else { :conflicting }
+  }
+
+  @versions.insert(at, version)
+  :added
+}
+
+pub fn Readings.new() -> Readings { Readings {} }
+
+pub spec fn Readings.holds(self, reading: Reading) -> Bool {
+  @histories.get(reading.sensor) is some(history)
+    and history.versions.has(Version { taken: reading.taken, value: reading.value })
+}
+
+pub fn Readings.add(edit self, reading: Reading) -> Addition {
+  claim every other: Reading {
+    @holds(other) == ((old self).holds(other) or (result is :added and other == reading))
+  }
+
+  edit history = @histories.get_or_insert(reading.sensor, History {})
+  history.add(Version { taken: reading.taken, value: reading.value })
+}
+
+// Returns the sensor's newest reading that was taken at the limit or before it.
+pub fn Readings.newest(self, sensor: Str, limit: Moment) -> Reading? {
+  claim if result is some(found) {
+    @holds(found) and found.sensor == sensor and found.taken <= limit
+  }
+
+  claim every other: Reading {
+    if @holds(other) and other.sensor == sensor and other.taken <= limit {
+      result is some(found) and other.taken <= found.taken
+    }
+  }
+
+  history = try @histories.get(sensor)
+  version = try history.versions.get(history.count_up_to(limit) - 1)
+  Reading { sensor, taken: version.taken, value: version.value }
+}
+
+pub fn Readings.has(self, reading: Reading) -> Bool {
+  claim result == @holds(reading)
+
+  @newest(reading.sensor, reading.taken) == reading
+}
+
+// In order of name.
+pub fn Readings.sensors(self) -> List<Text> { @histories.keys().sorted() }
+
+// Oldest first.
+pub fn Readings.of_sensor(self, sensor: Str) -> List<Reading> {
+  history = @histories.get(sensor) else return []
+  history.versions.map(version => Reading { sensor, taken: version.taken, value: version.value })
+}
