@@ -1,0 +1,101 @@
+// What a transaction demands of its readings, and the search for readings that meet it.
+import ./readings { Reading, Readings }
+
+pub type Span = Duration where it >= 0s
+pub data Need { sensor: Text, max_age: Span }
+pub type Needs = List<Need> where it.size > 0
+pub data Demand { needs: Needs, max_apart: Span }
+
+// The definition of a compatible set, which has a reading for each need, in the same order.
+pub spec fn Demand.is_compatible(self, set: [Reading], now: Moment) -> Bool {
+  set.size == @needs.size
+    and (every i in 0..set.size {
+      set[i].sensor == @needs[i].sensor
+        and 0 <= now.micros() - set[i].taken.micros() <= @needs[i].max_age.micros()
+    })
+    and every a in set {
+      every b in set { a.taken.micros() - b.taken.micros() <= @max_apart.micros() }
+    }
+}
+
+// Whether the reading is from the needed sensor, and is fresh.
+pub fn Need.accepts(self, reading: Reading, now: Moment) -> Bool {
+  reading.sensor == @sensor and reading.taken <= now and now - reading.taken <= @max_age
+}
+
+// The check at commit, which relies on nothing that the search did.
+pub fn Demand.accepts(self, set: [Reading], now: Moment) -> Bool {
+  claim result == @is_compatible(set, now)
+
+  set.size == @needs.size
+    and (every i in 0..set.size { @needs[i].accepts(set[i], now) })
+    and set.all(a => set.all(b => a.taken - b.taken <= @max_apart))
+}
+
+spec fn Demand.is_available(self, readings: Readings, set: [Reading], now: Moment) -> Bool {
+  @is_compatible(set, now) and every reading in set { readings.holds(reading) }
+}
+
+// Finds the compatible set that has the newest reading of every sensor, and so also has the newest
+// oldest reading.
+//
+// It takes each sensor's newest reading up to a ceiling. If those lie too far apart, the oldest of
+// them can't be bettered, so no compatible set reaches more than `max_apart` past it. That's the
+// next ceiling. Each round gets past at least one stored version.
+pub fn Demand.search(self, readings: Readings, now: Moment) -> List<Reading>? {
+  claim terminates
+  claim if result is some(picked) { @is_available(readings, picked, now) }
+  claim every rival: List<Reading> {
+    if @is_available(readings, rival, now) {
+      result is some(picked) and every i in 0..rival.size { rival[i].taken <= picked[i].taken }
+    }
+  }
+
+  var ceiling = now
+  loop {
+    decreases ceiling.micros() + (1 << 59)
+    invariant ceiling <= now
+    invariant every rival: List<Reading> {
+      if @is_available(readings, rival, now) {
+        every one in rival { one.taken <= ceiling }
+      }
+    }
+
+    set = try @newest_fresh(readings, ceiling, now)
+    oldest = oldest_time(set)
+    if set.all(reading => reading.taken - oldest <= @max_apart) { return set }
+    ceiling = oldest + @max_apart
+  }
+}
+
+// Returns each sensor's newest reading up to the ceiling, unless one is missing or has expired.
+fn Demand.newest_fresh(self, readings: Readings, ceiling: Moment, now: Moment) -> List<Reading>? {
+  var set = List<Reading>()
+  for need in @needs {
+    reading = try readings.newest(need.sensor, ceiling)
+    if not need.accepts(reading, now) { return none }
+    set.push(reading)
+  }
+
+  set
+}
+
+fn oldest_time(set: [Reading]) -> Moment {
+  require set.size > 0
+  claim (any one in set { one.taken == result }) and every one in set { result <= one.taken }
+
+  var oldest = set[0].taken
+  for reading in set { oldest = min(oldest, reading.taken) }
+  oldest
+}
+
+// The rule in the spec's own words.
+pub proof fn oldest_reading_is_newest(
+  demand: Demand,
+  readings: Readings,
+  now: Moment,
+  rival: List<Reading>,
+) {
+  require demand.is_available(readings, rival, now)
+  claim demand.search(readings, now) is some(picked) and oldest_time(rival) <= oldest_time(picked)
+}
