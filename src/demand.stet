@@ -32,7 +32,7 @@ pub fn Demand.accepts(self, set: [Reading], now: Moment) -> Bool {
     and set.all(a => set.all(b => a.taken - b.taken <= @max_apart))
 }
 
-spec fn Demand.is_available(self, readings: Readings, set: [Reading], now: Moment) -> Bool {
+pub spec fn Demand.is_available(self, readings: Readings, set: [Reading], now: Moment) -> Bool {
   @is_compatible(set, now) and every reading in set { readings.holds(reading) }
 }
 

@@ -1,5 +1,8 @@
 // Small values for the tests. Times are in seconds since 1970.
+import ./demand { Demand, Need }
+import ./policy { Policy }
 import ./readings { Reading, Readings, Value }
+import ./store { Question }
 
 pub fn second(n: Int) -> Moment { Moment.from_seconds(n) }
 
@@ -11,4 +14,14 @@ pub fn stored(all: [Reading]) -> Readings {
   var readings = Readings.new()
   for one in all { _ = readings.add(one) }
   readings
+}
+
+// Needs a battery reading of up to 60s and a load reading of up to 10s, at most 5s apart.
+pub fn question(name: Str) -> Question {
+  demand = Demand {
+    needs: [Need { sensor: "battery", max_age: 60s }, Need { sensor: "load", max_age: 10s }],
+    max_apart: 5s,
+  }
+
+  Question { name, demand, policy: Policy { rules: [], otherwise: "run" } }
 }

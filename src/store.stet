@@ -1,0 +1,88 @@
+// The clock, the readings and the committed decisions. Only this module can change them, so its
+// claims hold whatever the engine does.
+import ./demand { Demand }
+import ./policy { Policy }
+import ./readings { Reading, Readings }
+
+// What a transaction is to decide.
+pub data Question { name: Text, demand: Demand, policy: Policy }
+
+pub data Decision { question: Question, committed: Moment, evidence: List<Reading>, action: Text }
+
+pub type Store {
+  pub readonly now: Moment,
+  pub readonly readings: Readings,
+  pub readonly decisions: Map<Text, Decision>,  // By name, in the order of their commits.
+}
+  // No decision has committed on an expired reading, or on readings too far apart.
+  claim every _, decision in @decisions {
+    decision.question.demand.is_compatible(decision.evidence, decision.committed)
+  }
+  // Every reading that a decision cites is stored.
+  claim every _, decision in @decisions {
+    every cited in decision.evidence { @readings.holds(cited) }
+  }
+  // No decision is ever changed or dropped.
+  claim every method {
+    every name, decision in (old self).decisions { @decisions.get(name) == decision }
+  }
+
+pub type Refusal =
+  | clock_goes_back(now: Moment)
+  | future_reading(now: Moment)
+  | conflicting_reading
+  | name_in_use(Text)
+
+Refusal is Shown {
+  fn text(self) -> Text {
+    match self {
+      :clock_goes_back(now) => "the clock is at {now}, and can't go back"
+      :future_reading(now) => "the clock is at {now}, which is before this reading was taken"
+      :conflicting_reading => "this sensor already has another value at that time"
+      :name_in_use(name) => "there's already a decision named {name}"
+    }
+  }
+}
+
+pub fn Store.new() -> Store {
+  Store { now: Moment.epoch(), readings: Readings.new(), decisions: Map() }
+}
+
+pub fn Store.set_clock(edit self, now: Moment) {
+  if now < @now { fail Refusal.clock_goes_back(@now) }
+  @now = now
+}
+
+// Returns false if the same reading was already stored.
+pub fn Store.add(edit self, reading: Reading) -> Bool {
+  if reading.taken > @now { fail Refusal.future_reading(@now) }
+  match @readings.add(reading) {
+    :added => true
+    :repeated => false
+    :conflicting => fail Refusal.conflicting_reading
+  }
+}
+
+// Checks the evidence again, at the store's own time, and records the decision if it passes.
+pub fn Store.commit(edit self, question: Question, evidence: [Reading]) -> Decision? {
+  claim (result is not none)
+    == (question.demand.is_available(old @readings, evidence, old @now)
+      and not (old @decisions).has(question.name))
+  claim if result is some(decision) {
+    @decisions.get(question.name) == decision
+      and decision.question == question
+      and decision.evidence == evidence
+      and decision.committed == old @now
+  }
+
+  claim if result is none { identical(self, old self) }
+
+  if @decisions.has(question.name) { return none }
+  if not question.demand.accepts(evidence, @now) { return none }
+  if not evidence.all(reading => @readings.has(reading)) { return none }
+
+  action = question.policy.action(evidence)
+  decision = Decision { question, committed: @now, evidence: copy evidence, action }
+  @decisions[question.name] = decision
+  decision
+}
