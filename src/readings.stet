@@ -17,6 +17,8 @@ pub type Readings { histories: Map<Text, History> = Map() }
 // A reading conflicts with one that has the same sensor and time, but another value.
 pub type Addition = added | repeated | conflicting
 
+fn Version.of(self, sensor: Str) -> Reading { Reading { sensor, taken: @taken, value: @value } }
+
 fn History.count_up_to(self, limit: Moment) -> Int {
   claim 0 <= result <= @versions.size
   claim every i in 0..@versions.size { (i < result) == (@versions[i].taken <= limit) }
@@ -36,6 +38,14 @@ fn History.add(edit self, version: Version) -> Addition {
 
   @versions.insert(at, version)
   :added
+}
+
+fn History.filter(self, sensor: Str, keeps: fn(Reading) -> Bool) -> History {
+  claim every version: Version {
+    result.versions.has(version) == (@versions.has(version) and keeps(version.of(sensor)))
+  }
+
+  History { versions: @versions.filter(version => keeps(version.of(sensor))) }
 }
 
 pub fn Readings.new() -> Readings { Readings {} }
@@ -68,7 +78,7 @@ pub fn Readings.newest(self, sensor: Str, limit: Moment) -> Reading? {
 
   history = try @histories.get(sensor)
   version = try history.versions.get(history.count_up_to(limit) - 1)
-  Reading { sensor, taken: version.taken, value: version.value }
+  version.of(sensor)
 }
 
 pub fn Readings.has(self, reading: Reading) -> Bool {
@@ -77,11 +87,30 @@ pub fn Readings.has(self, reading: Reading) -> Bool {
   @newest(reading.sensor, reading.taken) == reading
 }
 
+pub fn Readings.retain(edit self, keeps: fn(Reading) -> Bool) {
+  claim every other: Reading { @holds(other) == ((old self).holds(other) and keeps(other)) }
+
+  var kept = Map<Text, History>()
+  for sensor, history in @histories {
+    invariant every other: Reading {
+      Readings { histories: kept }.holds(other)
+        == (@holds(other) and keeps(other) and not _rest.has(other.sensor))
+    }
+
+    remaining = history.filter(sensor, keeps)
+    if not remaining.versions.is_empty() { kept[sensor] = remaining }
+  }
+
+  @histories = kept
+}
+
+pub fn Readings.count(self) -> Int { @histories.map((_, history) => history.versions.size).sum() }
+
 // In order of name.
 pub fn Readings.sensors(self) -> List<Text> { @histories.keys().sorted() }
 
 // Oldest first.
 pub fn Readings.of_sensor(self, sensor: Str) -> List<Reading> {
   history = @histories.get(sensor) else return []
-  history.versions.map(version => Reading { sensor, taken: version.taken, value: version.value })
+  history.versions.map(version => version.of(sensor))
 }

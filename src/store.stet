@@ -1,6 +1,6 @@
 // The clock, the readings and the committed decisions. Only this module can change them, so its
 // claims hold whatever the engine does.
-import ./demand { Demand }
+import ./demand { Demand, Span }
 import ./policy { Policy }
 import ./readings { Reading, Readings }
 
@@ -85,4 +85,31 @@ pub fn Store.commit(edit self, question: Question, evidence: [Reading]) -> Decis
   decision = Decision { question, committed: @now, evidence: copy evidence, action }
   @decisions[question.name] = decision
   decision
+}
+
+spec fn Store.cites(self, reading: Reading) -> Bool {
+  any _, decision in @decisions { decision.evidence.has(reading) }
+}
+
+fn Store.cited_readings(self) -> Set<Reading> {
+  claim every reading: Reading { result.has(reading) == @cites(reading) }
+
+  var cited = Set<Reading>()
+  for _, decision in @decisions { cited.extend(decision.evidence) }
+  cited
+}
+
+// Removes the readings that are older than `max_age`, unless they're cited or in use.
+pub fn Store.clean_up(edit self, max_age: Span, is_in_use: fn(Reading) -> Bool) {
+  claim every reading: Reading {
+    @readings.holds(reading)
+      == ((old self).readings.holds(reading)
+        and (@now - reading.taken <= max_age or @cites(reading) or is_in_use(reading)))
+  }
+
+  cited = @cited_readings()
+  now = @now
+  @readings.retain(
+    reading => now - reading.taken <= max_age or cited.has(reading) or is_in_use(reading)
+  )
 }

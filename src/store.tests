@@ -34,3 +34,17 @@ test "the clock can't go back, and a reading can't be from the future or change 
   expect store.add(reading("load", 100, 7)) fails :conflicting_reading
   expect not store.add(reading("load", 100))
 }
+
+test "cleanup keeps what is recent, cited or in use, and nothing else" {
+  others = [reading("grid", 1), reading("load", 2), reading("load", 3), reading("load", 99)]
+  var store = store_at(100, evidence + others)
+  expect store.commit(question("a"), evidence) is not none
+
+  store.set_clock(second(1000))
+  for taken in [939, 940] { _ = store.add(reading("load", taken)) }
+  store.clean_up(60s, one => one == reading("load", 2))
+
+  expect store.readings.sensors() == ["battery", "load"] and store.readings.count() == 4
+  expect store.readings.of_sensor("battery") == [evidence[0]]
+  expect store.readings.of_sensor("load") == [reading("load", 2), evidence[1], reading("load", 940)]
+}
