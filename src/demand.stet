@@ -19,8 +19,12 @@ pub spec fn Demand.is_compatible(self, set: [Reading], now: Moment) -> Bool {
 }
 
 // Whether the reading is from the needed sensor, and is fresh.
-pub fn Need.accepts(self, reading: Reading, now: Moment) -> Bool {
+fn Need.accepts(self, reading: Reading, now: Moment) -> Bool {
   reading.sensor == @sensor and reading.taken <= now and now - reading.taken <= @max_age
+}
+
+pub fn Demand.could_use(self, reading: Reading, now: Moment) -> Bool {
+  @needs.any(need => need.accepts(reading, now))
 }
 
 // The check at commit, which relies on nothing that the search did.

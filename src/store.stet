@@ -29,6 +29,7 @@ pub type Store {
 
 pub type Refusal =
   | clock_goes_back(now: Moment)
+  | time_out_of_range
   | future_reading(now: Moment)
   | conflicting_reading
   | name_in_use(Text)
@@ -37,6 +38,7 @@ Refusal is Shown {
   fn text(self) -> Text {
     match self {
       :clock_goes_back(now) => "the clock is at {now}, and can't go back"
+      :time_out_of_range => "that goes past the year 9999"
       :future_reading(now) => "the clock is at {now}, which is before this reading was taken"
       :conflicting_reading => "this sensor already has another value at that time"
       :name_in_use(name) => "there's already a decision named {name}"

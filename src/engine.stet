@@ -1,0 +1,149 @@
+// Runs transactions against a store, as the steps of a script add readings and move the clock.
+//
+// A transaction waits until there's a compatible set, works on that set for a while, and then
+// commits. If the store refuses the set by then, it starts again. It gives up at its deadline.
+import time
+import ./demand { Span }
+import ./readings { Reading, Value }
+import ./store { Decision, Question, Refusal, Store }
+
+pub data Plan { question: Question, takes: Span, timeout: Span }
+
+pub type Step =
+  | at(Moment)
+  | wait(Span)
+  | reading(sensor: Text, value: Value, taken: Moment?)
+  | decide(Plan)
+  | cleanup(max_age: Span)
+
+pub data Attempt { evidence: List<Reading>, ends: Moment }
+
+// One that has no attempt is waiting for readings.
+pub data Transaction { question: Question, takes: Span, deadline: Moment, attempt: Attempt? }
+
+pub type Happening =
+  | stored(Reading)
+  | waiting(name: Text)
+  | picked(name: Text, evidence: List<Reading>)
+  | expired(name: Text, readings: List<Reading>)
+  | committed(Decision)
+  | timed_out(name: Text)
+  | cleaned(removed: Int, kept: Int)
+
+pub data Event { at: Moment, happening: Happening }
+
+pub type Engine {
+  pub readonly store: Store,
+  pub readonly open: List<Transaction>,   // In the order in which they began.
+  pub readonly events: List<Event> = [],  // All that has happened since the engine was made.
+}
+
+pub fn Engine.new(take store: Store, take open: List<Transaction>) -> Engine {
+  Engine { store, open }
+}
+
+// A step that fails changes nothing.
+pub fn Engine.apply(edit self, step: Step) {
+  match step {
+    :at(moment) => @run_until(moment)
+    :wait(span) => @run_until(@time_after(span))
+    :reading(sensor, value, taken) =>
+      @receive(Reading { sensor, value, taken: taken else @store.now })
+    :decide(plan) => @begin(plan)
+    :cleanup(max_age) => @clean_up(max_age)
+  }
+
+  // A transaction that takes no time, or has no time to wait, ends in the same step.
+  @run_until(@store.now)
+}
+
+fn Engine.time_after(self, span: Span) -> Moment {
+  moment = @store.now + span
+  if moment.ms() > time.max_millis { fail Refusal.time_out_of_range }
+  moment
+}
+
+fn Engine.note(edit self, take happening: Happening) {
+  @events.push(Event { at: @store.now, happening })
+}
+
+fn Engine.begin(edit self, plan: Plan) {
+  name = plan.question.name
+  if @store.decisions.has(name) or @open.any(other => other.question.name == name) {
+    fail Refusal.name_in_use(name)
+  }
+
+  deadline = @time_after(plan.timeout)
+  @open.push(Transaction { question: plan.question, takes: plan.takes, deadline, attempt: none })
+  @pick_or_wait(@open.size - 1)
+}
+
+fn Engine.receive(edit self, reading: Reading) {
+  if not @store.add(reading) { return }
+  @note(:stored(reading))
+
+  for index in 0..@open.size {
+    if @open[index].attempt is none and @open[index].could_use(reading, @store.now) {
+      _ = @pick(index)
+    }
+  }
+}
+
+// Starts an attempt, if there's a compatible set.
+fn Engine.pick(edit self, index: Int) -> Bool {
+  edit transaction = @open[index]
+  evidence = transaction.question.demand.search(@store.readings, @store.now) else return false
+  transaction.attempt = Attempt { evidence, ends: @store.now + transaction.takes }
+  @note(:picked(@open[index].question.name, evidence))
+  true
+}
+
+fn Engine.pick_or_wait(edit self, index: Int) {
+  if not @pick(index) { @note(:waiting(@open[index].question.name)) }
+}
+
+// Stops the clock at each commit and deadline on the way. Ties go in the order of `open`.
+fn Engine.run_until(edit self, moment: Moment) {
+  while @open.find_min_by(transaction => transaction.due()) is some(index)
+      and @open[index].due() <= moment {
+    @store.set_clock(@open[index].due())
+    if @open[index].attempt is some(attempt) and attempt.ends <= @store.now {
+      @finish(index, attempt.evidence)
+    } else {
+      @note(:timed_out(@open.remove(index).question.name))
+    }
+  }
+
+  @store.set_clock(moment)
+}
+
+fn Engine.finish(edit self, index: Int, evidence: [Reading]) {
+  question = @open[index].question
+  if @store.commit(question, evidence) is some(decision) {
+    _ = @open.remove(index)
+    @note(:committed(decision))
+    return
+  }
+
+  expired = evidence.filter(reading => not question.demand.could_use(reading, @store.now))
+  if expired.is_empty() { panic("only expiry can spoil a set that was picked") }
+  @note(:expired(question.name, expired))
+  @open[index].attempt = none
+  @pick_or_wait(index)
+}
+
+fn Engine.clean_up(edit self, max_age: Span) {
+  before = @store.readings.count()
+  now = @store.now
+  @store.clean_up(max_age, reading => @open.any(transaction => transaction.could_use(reading, now)))
+  kept = @store.readings.count()
+  @note(:cleaned(before - kept, kept))
+}
+
+fn Transaction.due(self) -> Moment {
+  if @attempt is some(attempt) { min(attempt.ends, @deadline) } else { @deadline }
+}
+
+fn Transaction.could_use(self, reading: Reading, now: Moment) -> Bool {
+  @question.demand.could_use(reading, now)
+}

@@ -1,0 +1,85 @@
+import ./samples { question, reading, second }
+
+fn sample(sensor: Str) -> Step { :reading(sensor, 1, none) }
+
+fn decide(name: Str, takes: Span = 0s, timeout: Span = 30s) -> Step {
+  :decide(Plan { question: question(name), takes, timeout })
+}
+
+fn after(steps: [Step]) -> Engine {
+  var engine = Engine(Store.new(), [])
+  for step in steps { engine.apply(step) }
+  engine
+}
+
+// Each event's second and what happened, with the seconds at which its readings were taken.
+fn story(steps: [Step]) -> List<Text> {
+  after(steps).events.filter_map(event => {
+    words = match event.happening {
+      :stored(_) => return none
+      :waiting(name) => "{name} waits"
+      :picked(name, evidence) => "{name} picks {seconds(evidence)}"
+      :expired(name, readings) => "{name} loses {seconds(readings)}"
+      :committed(decision) => "{decision.question.name} commits {seconds(decision.evidence)}"
+      :timed_out(name) => "{name} times out"
+      :cleaned(removed, kept) => "{removed} removed, {kept} kept"
+    }
+
+    some("{event.at.seconds()}: {words}")
+  })
+}
+
+fn seconds(readings: [Reading]) -> List<Int> { readings.map(one => one.taken.seconds()) }
+
+test "a transaction waits until a new reading completes a set" {
+  expect story([
+    sample("battery"),
+    :wait(8s),
+    sample("load"),
+    decide("a"),
+    :wait(2s),
+    sample("battery"),
+  ]) == ["8: a waits", "10: a picks [10, 8]", "10: a commits [10, 8]"]
+}
+
+test "a late reading can complete a set" {
+  expect story([sample("battery"), :wait(8s), decide("a"), :reading("load", 1, second(3))])
+    == ["8: a waits", "8: a picks [0, 3]", "8: a commits [0, 3]"]
+}
+
+test "a set that expires during the work is replaced, and the work is done again" {
+  steps: List<Step> = [sample("battery"), sample("load"), :wait(8s), decide("a", takes: 3s)]
+  expect story(steps + [:wait(1s), sample("battery"), sample("load"), :wait(1h)])
+    == ["8: a picks [0, 0]", "11: a loses [0]", "11: a picks [9, 9]", "14: a commits [9, 9]"]
+  expect story(steps + [:wait(1h)])
+    == ["8: a picks [0, 0]", "11: a loses [0]", "11: a waits", "38: a times out"]
+}
+
+test "a transaction may commit at its deadline, but not after it" {
+  steps: List<Step> = [decide("a", takes: 3s, timeout: 5s), decide("b", takes: 4s, timeout: 5s)]
+  expect story(steps + [:wait(2s), sample("battery"), sample("load"), :wait(1m)]).last_items(2)
+    == ["5: a commits [2, 2]", "5: b times out"]
+  expect story([decide("a", timeout: 0s)]) == ["0: a waits", "0: a times out"]
+}
+
+test "cleanup keeps what an open transaction could still use" {
+  steps: List<Step> = [sample("battery"), sample("grid"), decide("a"), :wait(4s), :cleanup(0s)]
+  expect story(steps + [sample("load")])
+    == ["0: a waits", "4: 1 removed, 1 kept", "4: a picks [0, 4]", "4: a commits [0, 4]"]
+}
+
+test "a name is in use while it's open and once it has committed, but not after a timeout" {
+  expect after([decide("a"), decide("a")]) fails Refusal.name_in_use(_)
+  expect after([
+    sample("battery"),
+    sample("load"),
+    decide("a"),
+    decide("a"),
+  ]) fails Refusal.name_in_use(_)
+  expect after([decide("a"), :wait(30s), decide("a")]).open.size == 1
+}
+
+test "the clock and deadlines stay within the year 9999" {
+  expect after([:wait(24h * 365 * 9000)]) fails Refusal.time_out_of_range
+  expect after([decide("a", timeout: 24h * 365 * 30_000)]) fails Refusal.time_out_of_range
+}
