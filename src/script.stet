@@ -1,0 +1,181 @@
+// Reads a script, whose language README.md describes.
+import time
+import ./demand { Demand, Need, Needs, Span }
+import ./engine { Plan, Step }
+import ./policy { Comparison, Condition, Policy, Rule }
+import ./readings { Value }
+import ./store { Question, Refusal }
+
+pub data Mistake { line: Int, message: Text }
+
+// A mistake whose line isn't known yet.
+data Invalid { message: Text }
+
+// A `decide` block that hasn't reached its `end`.
+type Draft {
+  line: Int,
+  name: Text,
+  needs: List<Need> = [],
+  rules: List<Rule> = [],
+  apart: Span? = none,
+  takes: Span? = none,
+  timeout: Span? = none,
+  otherwise: Text? = none,
+}
+
+// Passes each step to `apply`, and stops at the first one that's wrong or is refused.
+pub fn each_step(script: [u8], apply: fn(Step) fails Refusal) {
+  var draft: Draft? = none, number = 0
+  for line in (script.strip_prefix("\u{feff}") else script).split('\n') {
+    number += 1
+    first_line = draft?.line else number
+    step = read_line(line, number, edit draft) catch e {
+      fail Mistake { line: number, message: e.message }
+    }
+
+    if step is some(whole) {
+      apply(whole) catch e { fail Mistake { line: first_line, message: "{e}" } }
+    }
+  }
+
+  if draft is some(open) {
+    fail Mistake { line: open.line, message: "this `decide` has no `end`" }
+  }
+}
+
+fn invalid(message: Str) -> Invalid { Invalid { message } }
+
+// Returns the step that this line completes, if any.
+fn read_line(line: [u8], number: Int, edit draft: Draft?) -> Step? {
+  text = line.cut('#').0.utf8() else fail invalid("this line isn't UTF-8")
+  words = text.words().list()
+  if words.is_empty() { return none }
+
+  if edit draft is some(open) {
+    if words is not ["end"] {
+      open.add(words)
+      return none
+    }
+
+    plan = open.plan()
+    draft = none
+    return :decide(plan)
+  }
+
+  match words {
+    ["at", when] => :at(read_time(when))
+    ["wait", span] => :wait(read_span(span))
+    ["reading", sensor, value] => :reading(read_name(sensor), read_value(value), none)
+    ["reading", sensor, value, "taken", when] =>
+      :reading(read_name(sensor), read_value(value), read_time(when))
+    ["cleanup", span] => :cleanup(read_span(span))
+    ["decide", name] => {
+      draft = Draft { line: number, name: read_name(name) }
+      none
+    }
+    else => fail invalid("expected {step_form(words[0])}")
+  }
+}
+
+table step_form(word: Str) -> Str {
+  "at"      => "`at TIME`"
+  "wait"    => "`wait DURATION`"
+  "reading" => "`reading SENSOR VALUE` or `reading SENSOR VALUE taken TIME`"
+  "cleanup" => "`cleanup DURATION`"
+  "decide"  => "`decide NAME`"
+  else      => "at, wait, reading, decide or cleanup"
+}
+
+table clause_form(word: Str) -> Str {
+  "need"      => "`need SENSOR within DURATION`"
+  "apart"     => "`apart DURATION`"
+  "takes"     => "`takes DURATION`"
+  "timeout"   => "`timeout DURATION`"
+  "if"        => "`if SENSOR < VALUE and ... then ACTION`"
+  "otherwise" => "`otherwise ACTION`"
+  else        => "need, apart, takes, timeout, if, otherwise or end"
+}
+
+fn Draft.add(edit self, words: [Str]) {
+  match words {
+    ["need", sensor, "within", age] => {
+      if @has_need(sensor) { fail invalid("{sensor} is already needed") }
+      @needs.push(Need { sensor: read_name(sensor), max_age: read_span(age) })
+    }
+    ["apart", span] => set_once(edit @apart, "apart", read_span(span))
+    ["takes", span] => set_once(edit @takes, "takes", read_span(span))
+    ["timeout", span] => set_once(edit @timeout, "timeout", read_span(span))
+    ["otherwise", action] => set_once(edit @otherwise, "otherwise", read_name(action))
+    ["if", ..] => @rules.push(@read_rule(words[1..]))
+    else => fail invalid("expected {clause_form(words[0])}")
+  }
+}
+
+fn set_once<T>(edit slot: T?, keyword: Str, take value: T) {
+  if slot is not none { fail invalid("this `decide` already has `{keyword}`") }
+  slot = value
+}
+
+fn Draft.has_need(self, sensor: Str) -> Bool { @needs.any(need => need.sensor == sensor) }
+
+fn Draft.read_rule(self, words: [Str]) -> Rule {
+  var conditions = List<Condition>(), rest = words
+  loop {
+    [sensor, symbol, limit, "and" | "then", _, ..] =
+      rest else fail invalid("expected {clause_form("if")}")
+    conditions.push(@read_condition(sensor, symbol, limit))
+    if rest[3..] is ["then", action] { return Rule { action: read_name(action), conditions } }
+    if rest[3] == "then" { fail invalid("an action is one word") }
+    rest = rest[4..]
+  }
+}
+
+fn Draft.read_condition(self, sensor: Str, symbol: Str, limit: Str) -> Condition {
+  if not @has_need(sensor) {
+    fail invalid("there's no `need` for {sensor} above this line")
+  }
+
+  comparison = Comparison.all.first_where(comparison => comparison.symbol == symbol)
+    else fail invalid("expected <, <=, =, >= or >, but found {symbol}")
+  Condition { sensor, comparison, limit: read_value(limit) }
+}
+
+fn Draft.plan(self) -> Plan {
+  needs = Needs.of(@needs) else fail missing("need")
+  if needs.size > 1 and @apart is none { fail missing("apart") }
+  timeout = @timeout else fail missing("timeout")
+  otherwise = @otherwise else fail missing("otherwise")
+  takes = @takes else 0s
+  if takes > timeout { fail invalid("this `decide` takes longer than its timeout") }
+
+  demand = Demand { needs, max_apart: @apart else 0s }
+  question = Question { name: @name, demand, policy: Policy { rules: @rules, otherwise } }
+  Plan { question, takes, timeout }
+}
+
+fn missing(keyword: Str) -> Invalid { invalid("this `decide` has no {clause_form(keyword)}") }
+
+// Names are printed as they are, so they can't hold what would control a terminal.
+fn read_name(word: Str) -> Text {
+  for char in word.chars {
+    if char.is_unsafe_to_print() { fail invalid("a name can't have a control character") }
+  }
+
+  word
+}
+
+fn read_time(word: Str) -> Moment {
+  time.parse(word)
+    else fail invalid("expected a time such as 2027-01-07T18:00:00+01:00, but found {word}")
+}
+
+fn read_span(word: Str) -> Span {
+  if time.parse_duration(word) is some(duration) and Span.of(duration) is some(span) { return span }
+  fail invalid("expected a duration such as 0s, 500ms or 1h30m, but found {word}")
+}
+
+fn read_value(word: Str) -> Value {
+  Value.read(word) else fail invalid(
+    "expected a number within 9.2e12 of 0, with up to 6 decimal places, but found {word}"
+  )
+}

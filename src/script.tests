@@ -1,0 +1,90 @@
+import ./samples { second }
+
+fn steps(script: [u8]) -> List<Step> {
+  var all = List<Step>()
+  each_step(script, step => all.push(step))
+  all
+}
+
+fn mistake(script: [u8]) -> Text {
+  _ = steps(script) catch e { return "{e.line}: {e.message}" }
+  "no mistake"
+}
+
+const block = """
+  decide evening
+    need battery within 5m
+    need grid within 10s  # It changes fast.
+    apart 20s
+    takes 1.5s
+    timeout 2m
+    if grid < 180 and battery <= 30.5 then run
+    otherwise rest
+  end
+  """
+
+test "the steps of one line, among comments, blank lines and CR LF" {
+  script = "\u{feff}at 1970-01-01T01:01:00+01:00\r\n\n# Dusk\nwait 1m30s\nreading load -0.5\n"
+    + "reading iná 3 taken 1970-01-01T00:00:07Z\ncleanup 1d"
+  expected: List<Step> = [
+    :at(second(60)),
+    :wait(90s),
+    :reading("load", -0.5, none),
+    :reading("iná", 3, second(7)),
+    :cleanup(24h),
+  ]
+  expect steps(script) == expected
+}
+
+test "a decide block" {
+  needs: Needs = [Need { sensor: "battery", max_age: 5m }, Need { sensor: "grid", max_age: 10s }]
+  conditions: List<Condition> = [
+    Condition { sensor: "grid", comparison: :below, limit: 180 },
+    Condition { sensor: "battery", comparison: :at_most, limit: 30.5 },
+  ]
+  policy = Policy { rules: [Rule { action: "run", conditions }], otherwise: "rest" }
+  question = Question { name: "evening", demand: Demand { needs, max_apart: 20s }, policy }
+  expect steps(block) == [:decide(Plan { question, takes: 1.5s, timeout: 2m })]
+  expect mistake("decide a\nneed grid within 1s\ntimeout 0s\notherwise rest\nend") == "no mistake"
+}
+
+test "a mistake in a step" {
+  expect mistake("\nsleep 5s") == "2: expected at, wait, reading, decide or cleanup"
+  expect mistake("wait 5 s") == "1: expected `wait DURATION`"
+  expect mistake("wait -5s").starts_with("1: expected a duration")
+  expect mistake("at 2027-01-07T18:00:00").starts_with("1: expected a time")
+  expect mistake("reading a {each("NaN", "0.0000001", "1e13")}").starts_with("1: expected a number")
+  expect mistake("reading a\u{1b} 1") == "1: a name can't have a control character"
+  expect mistake([255]) == "1: this line isn't UTF-8"
+}
+
+fn with_edit(from: Str, to: Str) -> Text { mistake(block.replace(from, to)) }
+
+test "a mistake in a block" {
+  expect with_edit("end", "") == "1: this `decide` has no `end`"
+  expect with_edit("apart 20s", "") == "9: this `decide` has no `apart DURATION`"
+  expect with_edit("timeout 2m", "") == "9: this `decide` has no `timeout DURATION`"
+  expect with_edit("otherwise rest", "") == "9: this `decide` has no `otherwise ACTION`"
+  expect mistake("decide a\nend") == "2: this `decide` has no `need SENSOR within DURATION`"
+  expect with_edit("takes 1.5s", "apart 1s") == "5: this `decide` already has `apart`"
+  expect with_edit("takes 1.5s", "takes 3m") == "9: this `decide` takes longer than its timeout"
+  expect with_edit("need grid", "need battery") == "3: battery is already needed"
+  expect with_edit("if grid", "if load") == "7: there's no `need` for load above this line"
+  expect with_edit("<=", "=<") == "7: expected <, <=, =, >= or >, but found =<"
+  expect with_edit("then run", "then run now") == "7: an action is one word"
+  expect with_edit(each("and", "run"), "") == "7: expected `if SENSOR < VALUE and ... then ACTION`"
+}
+
+test "a block that's refused is reported at its first line" {
+  expect each_step("\n{block}", _ => fail Refusal.name_in_use("evening")) fails Mistake {
+    line: 2,
+    message: "there's already a decision named evening",
+  }
+}
+
+test "a damaged script doesn't panic" (position: u16, new_byte: u8?) {
+  var script = concat(["at 2027-01-07T18:00:00Z\nreading a 1 taken 2027-01-07T17:00:00Z\n", block])
+  index = Int(position) % script.size
+  if new_byte is some(byte) { script[index] = byte } else { script.truncate(index) }
+  _ = mistake(script)
+}
