@@ -1,24 +1,22 @@
 import cli
 import io
 import system
-import ./engine { Engine }
+import ./disk { Damaged }
 import ./report
 import ./script { Mistake }
-import ./store { Store }
 
 // Commits decisions only on sensor readings that are fresh and were taken close together.
 type Command =
-  | run(script: cli.File?)  // run a script, or standard input
+  | run(store: cli.File, script: cli.File?)  // run a script, or standard input, in a store's folder
 
 Command is cli.Cli
 
 type LostOutput { cause: io.Error }
 
-fn run(file: cli.File?) {
+fn run(folder: Path, file: cli.File?) {
   text = io.reader_or_stdin(file?.path()).read_all()
-  var engine = Engine(Store.new(), [])
-  script.each_step(text, step => engine.apply(step))
-  print_each(engine.events, event => report.event_line(event) else "")
+  events = disk.change(folder, (edit engine) => script.each_step(text, step => engine.apply(step)))
+  print_each(events, event => report.event_line(event) else "")
 }
 
 fn print_each<T>(items: [T], text: fn(T) -> Text) {
@@ -35,11 +33,12 @@ fn report_error(exit_code: u8, message: Str) -> u8 {
 
 fn main() -> u8 {
   command = cli.read<Command>("fresh") catch e { return cli.report(e) }
-  :run(file) = command
-  run(file) catch failure {
+  :run(store, file) = command
+  run(store.path(), file) catch failure {
     return match failure {
       Mistake(mistake) => report_error(1, "line {mistake.line}: {mistake.message}")
       io.Error(cause) => report_error(2, "{cause}")
+      Damaged(damage) => report_error(2, "the store's file {damage.file} is damaged or missing")
       LostOutput(lost) => report_error(3, "the work is done, but output was lost: {lost.cause}")
     }
   }

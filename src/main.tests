@@ -1,5 +1,7 @@
 // These tests run the real main on a simulated machine.
-import server/scenarios { CommandResult, run_command, start_command }
+import server/scenarios {
+  CommandResult, read_file_bytes, remove_file, run_command, start_command, write_file,
+}
 
 const evening: [u8] = embed "../examples/evening.txt"
 
@@ -23,9 +25,9 @@ fn with_tool(scene: fn()) {
 test "the example, from a file or from standard input" with scenarios {
   with_tool(() => {
     result = if each(true, false) {
-      run_command("run evening")
+      run_command("run home evening")
     } else {
-      run_command("run", input: evening)
+      run_command("run home", input: evening)
     }
 
     expect result == CommandResult { stdout: evening_output }
@@ -34,16 +36,67 @@ test "the example, from a file or from standard input" with scenarios {
 
 test "each exit code" with scenarios {
   with_tool(() => {
-    expect run_command("run", input: "wait 1s\nat 1970-01-01T00:00:00Z") == CommandResult {
+    expect run_command("run home", input: "wait 1s\nat 1970-01-01T00:00:00Z") == CommandResult {
       exit_code: 1,
       stderr: "fresh: line 2: the clock is at 1970-01-01T00:00:01.000Z, and can't go back\n",
     }
 
-    expect run_command("run x")
+    expect run_command("run home x")
       == CommandResult { exit_code: 2, stderr: "fresh: \"x\": no such file or folder\n" }
 
-    process = start_command("run evening")
+    process = start_command("run home evening")
     process.close_output()
     expect process.wait_for_exit(1m) == 3
+  })
+}
+
+// Runs a script that has to succeed, and returns what it printed.
+fn run_script(script: Str) -> Text {
+  result = run_command("run home", input: script)
+  expect result.exit_code == 0 and result.stderr == ""
+  result.stdout
+}
+
+test "a script does the same when it's split between two runs, after any step" with scenarios {
+  lines = evening.utf8_lossy().lines()
+  ends = List
+    .filled_by(lines.size, i => i)
+    .filter(i => { ["at", "wait", "reading", "end"].has(lines[i].cut(' ').0) })
+  split = ends[each(0..ends.size)] + 1
+  with_tool(() => {
+    expect run_script(lines[..split].join("\n")) + run_script(lines[split..].join("\n"))
+      == evening_output
+  })
+}
+
+test "a script with a mistake changes nothing" with scenarios {
+  with_tool(() => {
+    failed = run_command("run home", input: concat([evening, "oops"]))
+    expect failed.exit_code == 1 and failed.stdout == ""
+    expect run_command("run home evening").stdout == evening_output
+  })
+}
+
+test "a file that is changed, cut short or missing is reported, and nothing is written" (
+  position: u16,
+) with scenarios {
+  name = each("manifest", "decisions", "readings-0")
+  with_tool(() => {
+    _ = run_script(evening.utf8_lossy())
+    var contents = read_file_bytes("home/{name}") else panic("the run wrote it")
+    index = Int(position) % contents.size
+    if each(true, false) { contents[index] ^= 1 } else { contents.truncate(index) }
+    write_file("home/{name}", contents)
+
+    refusal = CommandResult {
+      exit_code: 2,
+      stderr: "fresh: the store's file {name} is damaged or missing\n",
+    }
+
+    expect run_command("run home", input: "reading grid 5") == refusal
+    expect read_file_bytes("home/{name}") == contents
+
+    remove_file("home/{name}")
+    expect run_command("run home", input: "reading grid 5") == refusal
   })
 }

@@ -1,8 +1,10 @@
 // The stored versions of every sensor. A reading is identified by its sensor and the time when it
 // was taken, and may arrive after newer ones.
+import bytes { Bytes }
 
 pub type Value = Decimal(6)
 pub data Reading { sensor: Text, taken: Moment, value: Value }
+pub Reading is Bytes { is_saved = true }
 
 data Version { taken: Moment, value: Value }
 

@@ -1,5 +1,6 @@
 // The clock, the readings and the committed decisions. Only this module can change them, so its
 // claims hold whatever the engine does.
+import bytes { Bytes }
 import ./demand { Demand, Span }
 import ./policy { Policy }
 import ./readings { Reading, Readings }
@@ -8,6 +9,7 @@ import ./readings { Reading, Readings }
 pub data Question { name: Text, demand: Demand, policy: Policy }
 
 pub data Decision { question: Question, committed: Moment, evidence: List<Reading>, action: Text }
+pub Decision is Bytes { is_saved = true }
 
 pub type Store {
   pub readonly now: Moment,
@@ -48,6 +50,18 @@ Refusal is Shown {
 
 pub fn Store.new() -> Store {
   Store { now: Moment.epoch(), readings: Readings.new(), decisions: Map() }
+}
+
+// Commits each saved decision again, and returns none unless they all come out the same.
+pub fn Store.restore(now: Moment, take readings: Readings, decisions: [Decision]) -> Store? {
+  var store = Store { now, readings, decisions: Map() }
+  for decision in decisions {
+    store.now = decision.committed
+    if store.commit(decision.question, decision.evidence) != decision { return none }
+  }
+
+  store.now = now
+  store
 }
 
 pub fn Store.set_clock(edit self, now: Moment) {

@@ -48,3 +48,14 @@ test "cleanup keeps what is recent, cited or in use, and nothing else" {
   expect store.readings.of_sensor("battery") == [evidence[0]]
   expect store.readings.of_sensor("load") == [reading("load", 2), evidence[1], reading("load", 940)]
 }
+
+test "a saved decision is restored only if it would commit again" {
+  readings = store_at(100, evidence).readings
+  good = Decision { question: question("a"), committed: second(110), evidence, action: "run" }
+  expect Store.restore(second(500), readings, [good]) is some(store)
+    and store.now == second(500)
+    and store.decisions.values() == [good]
+  expect Store.restore(second(500), Readings.new(), [good]) is none
+  expect Store.restore(second(500), readings, [Decision { ..good, committed: second(111) }]) is none
+  expect Store.restore(second(500), readings, [Decision { ..good, action: "rest" }]) is none
+}

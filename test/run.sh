@@ -2,7 +2,7 @@
 # Runs the built program, $PROGRAM, in an empty folder.
 set -eu
 
-"$PROGRAM" run > out <<END
+"$PROGRAM" run home > out <<END
 reading grid 0
 decide dusk
   need grid within 1s

@@ -1,0 +1,124 @@
+// Keeps an engine in a folder, which has three files:
+//
+//     readings-N   a log with a batch of readings for each run
+//     decisions    a log with a batch of decisions for each run
+//     manifest     the clock, the open transactions, and how much of each log is committed
+//
+// A run adds to the logs and then replaces the manifest, which commits all of its work at once.
+import bytes { Anywhere, Bytes }
+import crc
+import io
+import ./engine { Engine, Event, Transaction }
+import ./logs { Extent }
+import ./readings { Reading, Readings }
+import ./store { Decision, Store }
+
+pub data Damaged { file: Text }
+
+data Manifest {
+  now: Moment = Moment.epoch(),
+  open: List<Transaction> = [],
+  generation: Size = 0,  // The N in the name of the readings' log.
+  readings: Extent = Extent {},
+  decisions: Extent = Extent {},
+}
+
+Manifest is Bytes { is_saved = true }
+
+const manifest_name = "manifest"
+const decisions_name = "decisions"
+const readings_prefix = "readings-"
+
+fn Manifest.readings_name(self) -> Text { "{readings_prefix}{@generation}" }
+
+// Saves what `work` does to the engine, unless it fails, and returns the events once they're
+// durable.
+pub fn change<E>(folder: Path, work: fn(edit Engine) fails E) -> List<Event> {
+  io.make_folders(folder)
+  _lock = io.lock("{folder}/")
+  saved = read_manifest(folder)
+  var engine = load(folder, saved else Manifest {})
+  work(edit engine)
+
+  // A log never exists without a manifest, so a store that has lost its own isn't taken for a new
+  // one.
+  if saved is none { write_manifest(folder, Manifest {}) }
+  write_manifest(folder, write_logs(folder, saved else Manifest {}, engine))
+  engine.events
+}
+
+fn load(folder: Path, manifest: Manifest) -> Engine {
+  var readings = Readings.new()
+  for reading in read_log<Reading>(folder, manifest.readings_name(), manifest.readings) {
+    if readings.add(reading) is not :added { fail Damaged { file: manifest.readings_name() } }
+  }
+
+  decisions = read_log<Decision>(folder, decisions_name, manifest.decisions)
+  store = Store.restore(manifest.now, readings, decisions)
+    else fail Damaged { file: decisions_name }
+  Engine(store, manifest.open)
+}
+
+// Returns the manifest that would commit what was written.
+fn write_logs(folder: Path, saved: Manifest, engine: Engine) -> Manifest {
+  var readings = List<Reading>(), decisions = List<Decision>()
+  for event in engine.events {
+    if event.happening is :stored(reading) { readings.push(reading) }
+    if event.happening is :committed(decision) { decisions.push(decision) }
+  }
+
+  Manifest {
+    ..saved,
+    now: engine.store.now,
+    open: engine.open,
+    readings: append_batch(folder, saved.readings_name(), saved.readings, readings),
+    decisions: append_batch(folder, decisions_name, saved.decisions, decisions),
+  }
+}
+
+fn read_log<T: Bytes<Anywhere> + Owned>(folder: Path, name: Str, committed: Extent) -> List<T> {
+  contents = logs.read("{folder}/{name}", committed) else fail Damaged { file: name }
+  var records = List<T>(), at = 0
+  while at < contents.size {
+    records.append(bytes.try_decode_at<List<T>>(contents, edit at) else fail Damaged { file: name })
+  }
+
+  records
+}
+
+fn append_batch<T: Bytes<Anywhere> + Owned>(
+  folder: Path,
+  name: Str,
+  committed: Extent,
+  batch: List<T>,
+) -> Extent {
+  if batch.is_empty() { return committed }
+  logs.append("{folder}/{name}", committed, bytes.encode(batch))
+}
+
+// Returns none if nothing has been saved in the folder.
+fn read_manifest(folder: Path) -> Manifest? {
+  contents = io.read("{folder}/{manifest_name}") catch io.Error { reason: :missing, .. } {
+    has_log = io.list_names(folder).any(name => name == decisions_name or is_readings_log(name))
+    if has_log { fail Damaged { file: manifest_name } }
+    return none
+  }
+
+  // A run that was killed may have left a manifest that a power cut could still undo.
+  io.sync(folder)
+
+  if contents.le32(0) is some(checksum) and checksum == crc.crc32c(0, contents[4..]) {
+    if bytes.try_decode<Manifest>(contents[4..]) is some(manifest) { return manifest }
+  }
+
+  fail Damaged { file: manifest_name }
+}
+
+fn write_manifest(folder: Path, manifest: Manifest) {
+  contents = bytes.encode(manifest)
+  io.save("{folder}/{manifest_name}", concat([crc.crc32c(0, contents).le_bytes(), contents]))
+}
+
+fn is_readings_log(name: Str) -> Bool {
+  name.strip_prefix(readings_prefix) is some(number) and number.to_u64() is not none
+}
