@@ -4,7 +4,8 @@
 //     decisions    a log with a batch of decisions for each run
 //     manifest     the clock, the open transactions, and how much of each log is committed
 //
-// A run adds to the logs and then replaces the manifest, which commits all of its work at once.
+// A run adds to the logs and then replaces the manifest, which commits all of its work at once. If
+// a cleanup has removed readings, the rest go in a new log with the next N.
 import bytes { Anywhere, Bytes }
 import crc
 import io
@@ -43,7 +44,11 @@ pub fn change<E>(folder: Path, work: fn(edit Engine) fails E) -> List<Event> {
   // A log never exists without a manifest, so a store that has lost its own isn't taken for a new
   // one.
   if saved is none { write_manifest(folder, Manifest {}) }
-  write_manifest(folder, write_logs(folder, saved else Manifest {}, engine))
+  manifest = write_logs(folder, saved else Manifest {}, engine)
+  write_manifest(folder, manifest)
+
+  // The work is committed, so this mustn't make the run fail. The next run tries again.
+  remove_old_logs(folder, manifest) catch e { Log.line("fresh: couldn't remove an old log: {e}") }
   engine.events
 }
 
@@ -61,18 +66,31 @@ fn load(folder: Path, manifest: Manifest) -> Engine {
 
 // Returns the manifest that would commit what was written.
 fn write_logs(folder: Path, saved: Manifest, engine: Engine) -> Manifest {
-  var readings = List<Reading>(), decisions = List<Decision>()
+  var readings = List<Reading>(), decisions = List<Decision>(), has_removals = false
   for event in engine.events {
-    if event.happening is :stored(reading) { readings.push(reading) }
-    if event.happening is :committed(decision) { decisions.push(decision) }
+    match event.happening {
+      :stored(reading) => readings.push(reading)
+      :committed(decision) => decisions.push(decision)
+      :cleaned(removed, _) => if removed > 0 { has_removals = true }
+      :waiting(_) | :picked(_, _) | :expired(_, _) | :timed_out(_) => {}
+    }
   }
 
-  Manifest {
-    ..saved,
-    now: engine.store.now,
-    open: engine.open,
-    readings: append_batch(folder, saved.readings_name(), saved.readings, readings),
-    decisions: append_batch(folder, decisions_name, saved.decisions, decisions),
+  var next = Manifest { ..saved, now: engine.store.now, open: engine.open }
+  if has_removals {
+    next.generation += 1
+    next.readings = Extent {}
+    readings = engine.store.readings.all()
+  }
+
+  next.readings = append_batch(folder, next.readings_name(), next.readings, readings)
+  next.decisions = append_batch(folder, decisions_name, next.decisions, decisions)
+  next
+}
+
+fn remove_old_logs(folder: Path, manifest: Manifest) {
+  for name in io.list_names(folder) {
+    if is_readings_log(name) and name != manifest.readings_name() { io.remove("{folder}/{name}") }
   }
 }
 

@@ -80,7 +80,7 @@ test "a script with a mistake changes nothing" with scenarios {
 test "a file that is changed, cut short or missing is reported, and nothing is written" (
   position: u16,
 ) with scenarios {
-  name = each("manifest", "decisions", "readings-0")
+  name = each("manifest", "decisions", "readings-1")
   with_tool(() => {
     _ = run_script(evening.utf8_lossy())
     var contents = read_file_bytes("home/{name}") else panic("the run wrote it")
@@ -98,5 +98,28 @@ test "a file that is changed, cut short or missing is reported, and nothing is w
 
     remove_file("home/{name}")
     expect run_command("run home", input: "reading grid 5") == refusal
+  })
+}
+
+test "cleanup removes readings from the files, and a later run still keeps the cited ones"
+    with scenarios {
+  with_tool(() => {
+    _ = run_script(evening.utf8_lossy().replace("cleanup 10m", ""))
+    before = read_file_bytes("home/readings-0") else panic("the run wrote it")
+
+    expect run_script("cleanup 0s").ends_with("cleanup removed 4 readings, kept 5\n")
+    expect read_file_bytes("home/readings-0") is none
+    expect read_file_bytes("home/readings-1") is some(after) and after.size < before.size
+    expect run_script("reading grid 1\nwait 1s\ncleanup 0s")
+      .ends_with("removed 1 reading, kept 5\n")
+  })
+}
+
+test "a cleanup may remove everything, and a removed reading may come again" with scenarios {
+  with_tool(() => {
+    _ = run_script("reading grid 1\nwait 1s")
+    expect run_script("cleanup 0s").ends_with("removed 1 reading, kept 0\n")
+    _ = run_script("reading grid 1 taken 1970-01-01T00:00:00Z")
+    expect run_script("cleanup 1s").ends_with("removed 0 readings, kept 1\n")
   })
 }

@@ -116,3 +116,6 @@ pub fn Readings.of_sensor(self, sensor: Str) -> List<Reading> {
   history = @histories.get(sensor) else return []
   history.versions.map(version => version.of(sensor))
 }
+
+// In order of sensor, and then of time.
+pub fn Readings.all(self) -> List<Reading> { @sensors().flat_map(sensor => @of_sensor(sensor)) }
