@@ -52,6 +52,12 @@ pub fn change<E>(folder: Path, work: fn(edit Engine) fails E) -> List<Event> {
   engine.events
 }
 
+// Sees the store between runs.
+pub fn inspect(folder: Path) -> Engine {
+  _lock = io.lock("{folder}/", shared: true)
+  load(folder, read_manifest(folder) else Manifest {})
+}
+
 fn load(folder: Path, manifest: Manifest) -> Engine {
   var readings = Readings.new()
   for reading in read_log<Reading>(folder, manifest.readings_name(), manifest.readings) {

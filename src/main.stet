@@ -4,19 +4,53 @@ import system
 import ./disk { Damaged }
 import ./report
 import ./script { Mistake }
+import ./store { Decision }
 
 // Commits decisions only on sensor readings that are fresh and were taken close together.
 type Command =
   | run(store: cli.File, script: cli.File?)  // run a script, or standard input, in a store's folder
+  | decisions(store: cli.File, name: Text?)  // print the decisions with their evidence, or just one
+  | readings(store: cli.File, sensor: Text?)  // print the stored readings, or one sensor's
+  | status(store: cli.File)  // print the clock, the totals and the open transactions
 
 Command is cli.Cli
 
+type NoSuchDecision { name: Text }
 type LostOutput { cause: io.Error }
+
+fn perform(command: Command) {
+  match command {
+    :run(store, file) => run(store.path(), file)
+    :decisions(store, name) => print_decisions(store.path(), name)
+    :readings(store, sensor) => print_readings(store.path(), sensor)
+    :status(store) => print_each(report.status_lines(disk.inspect(store.path())), line => line)
+  }
+}
 
 fn run(folder: Path, file: cli.File?) {
   text = io.reader_or_stdin(file?.path()).read_all()
   events = disk.change(folder, (edit engine) => script.each_step(text, step => engine.apply(step)))
   print_each(events, event => report.event_line(event) else "")
+}
+
+fn print_decisions(folder: Path, only: Text?) {
+  engine = disk.inspect(folder)
+  decisions: List<Decision> = if only is some(name) {
+    [engine.store.decisions.get(name) else fail NoSuchDecision { name }]
+  } else {
+    engine.store.decisions.values()
+  }
+
+  print_each(decisions, report.decision_text)
+}
+
+fn print_readings(folder: Path, only: Text?) {
+  engine = disk.inspect(folder)
+  readings = engine.store.readings
+  print_each(
+    if only is some(sensor) { readings.of_sensor(sensor) } else { readings.all() },
+    report.reading_line,
+  )
 }
 
 fn print_each<T>(items: [T], text: fn(T) -> Text) {
@@ -33,10 +67,10 @@ fn report_error(exit_code: u8, message: Str) -> u8 {
 
 fn main() -> u8 {
   command = cli.read<Command>("fresh") catch e { return cli.report(e) }
-  :run(store, file) = command
-  run(store.path(), file) catch failure {
+  perform(command) catch failure {
     return match failure {
       Mistake(mistake) => report_error(1, "line {mistake.line}: {mistake.message}")
+      NoSuchDecision(unknown) => report_error(1, "no decision is named {unknown.name}")
       io.Error(cause) => report_error(2, "{cause}")
       Damaged(damage) => report_error(2, "the store's file {damage.file} is damaged or missing")
       LostOutput(lost) => report_error(3, "the work is done, but output was lost: {lost.cause}")

@@ -94,6 +94,7 @@ test "a file that is changed, cut short or missing is reported, and nothing is w
     }
 
     expect run_command("run home", input: "reading grid 5") == refusal
+    expect run_command("decisions home") == refusal
     expect read_file_bytes("home/{name}") == contents
 
     remove_file("home/{name}")
@@ -121,5 +122,62 @@ test "a cleanup may remove everything, and a removed reading may come again" wit
     expect run_script("cleanup 0s").ends_with("removed 1 reading, kept 0\n")
     _ = run_script("reading grid 1 taken 1970-01-01T00:00:00Z")
     expect run_script("cleanup 1s").ends_with("removed 0 readings, kept 1\n")
+  })
+}
+
+const outage_evidence = """
+  outage: run-generator, committed 2027-01-07T18:00:27Z
+    battery 28 taken 2027-01-07T18:00:00Z, 27s old, limit 300s
+    load 1650 taken 2027-01-07T18:00:15Z, 12s old, limit 60s
+    grid 0 taken 2027-01-07T18:00:00Z, 27s old, limit 30s
+    15s apart, limit 20s
+    if grid >= 180 then use-grid
+    if battery < 30 and load > 1000 then run-generator
+    otherwise use-battery
+
+  """
+
+test "decisions are printed with their evidence" with scenarios {
+  with_tool(() => {
+    _ = run_command("run home evening")
+    expect run_command("decisions home outage") == CommandResult { stdout: outage_evidence }
+    expect run_command("decisions home").stdout
+      == outage_evidence + run_command("decisions home recheck").stdout
+    expect run_command("decisions home dawn")
+      == CommandResult { exit_code: 1, stderr: "fresh: no decision is named dawn\n" }
+    expect run_command("decisions elsewhere").exit_code == 2
+  })
+}
+
+test "readings are printed by sensor and time" with scenarios {
+  with_tool(() => {
+    _ = run_script(
+      "wait 1.5s\nreading load 5\nreading grid 0\nreading load -2.25 taken 1970-01-01T00:00:01Z"
+    )
+    loads = "load -2.25 taken 1970-01-01T00:00:01Z\nload 5 taken 1970-01-01T00:00:01.5Z\n"
+    expect run_command("readings home load") == CommandResult { stdout: loads }
+    expect run_command("readings home").stdout == "grid 0 taken 1970-01-01T00:00:01.5Z\n" + loads
+    expect run_command("readings home battery") == CommandResult {}
+  })
+}
+
+fn decide(name: Str, sensor: Str, takes: Duration = 0s) -> Text {
+  "decide {name}\nneed {sensor} within 1m\ntakes {takes}\ntimeout 1m\notherwise rest\nend\n"
+}
+
+test "status shows the open transactions, until they end" with scenarios {
+  with_tool(() => {
+    _ = run_script("reading grid 0\n" + decide("a", "grid", 5s) + decide("b", "load") + "wait 1s")
+    expect run_command("status home").stdout.lines() == [
+      "clock 1970-01-01T00:00:01Z",
+      "readings 1",
+      "decisions 0",
+      "open a: working on grid=0 (1s old), times out 1970-01-01T00:01:00Z",
+      "open b: waiting, times out 1970-01-01T00:01:00Z",
+    ]
+    expect run_script("wait 2m")
+      == "1970-01-01T00:00:05Z a committed rest\n1970-01-01T00:01:00Z b timed out\n"
+    expect run_command("status home").stdout
+      == "clock 1970-01-01T00:02:01Z\nreadings 1\ndecisions 1\n"
   })
 }

@@ -1,7 +1,9 @@
 // The text that the commands print. Times are in UTC.
 import time
-import ./engine { Event }
+import ./engine { Engine, Event }
+import ./policy { Condition }
 import ./readings { Reading, Value }
+import ./store { Decision }
 
 // A reading that's stored prints nothing, since a script may have millions.
 pub fn event_line(event: Event) -> Text? {
@@ -17,6 +19,54 @@ pub fn event_line(event: Event) -> Text? {
   }
 
   "{time_text(event.at)} {words}\n"
+}
+
+pub fn reading_line(reading: Reading) -> Text {
+  "{reading.sensor} {value_text(reading.value)} taken {time_text(reading.taken)}\n"
+}
+
+// Gives all that's needed to check the decision by hand.
+pub fn decision_text(decision: Decision) -> Text {
+  question = decision.question
+  var text = "{question.name}: {decision.action}, committed {time_text(decision.committed)}\n"
+  for index, reading in decision.evidence {
+    text += "  {reading.sensor} {value_text(reading.value)} taken {time_text(reading.taken)}"
+    text += ", {decision.committed - reading.taken} old, limit {question.demand.needs[index].max_age}\n"
+  }
+
+  times = decision.evidence.map(reading => reading.taken).sorted()
+  text += "  {times[times.size - 1] - times[0]} apart, limit {question.demand.max_apart}\n"
+  for rule in question.policy.rules {
+    text += "  if {rule.conditions.map(condition_text).join(" and ")} then {rule.action}\n"
+  }
+
+  text + "  otherwise {question.policy.otherwise}\n"
+}
+
+fn condition_text(condition: Condition) -> Text {
+  "{condition.sensor} {condition.comparison.symbol} {value_text(condition.limit)}"
+}
+
+pub fn status_lines(engine: Engine) -> List<Text> {
+  store = engine.store
+  var lines: List<Text> = [
+    "clock {time_text(store.now)}\n",
+    "readings {store.readings.count()}\n",
+    "decisions {store.decisions.size}\n",
+  ]
+  for transaction in engine.open {
+    state = if transaction.attempt is some(attempt) {
+      "working on {with_ages(attempt.evidence, store.now)}"
+    } else {
+      "waiting"
+    }
+
+    lines.push(
+      "open {transaction.question.name}: {state}, times out {time_text(transaction.deadline)}\n"
+    )
+  }
+
+  lines
 }
 
 fn with_ages(readings: [Reading], now: Moment) -> Text {
