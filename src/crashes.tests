@@ -1,0 +1,101 @@
+// Kills the real main, cuts its power, fails its disk, and runs it beside another copy.
+import server/scenarios {
+  check_all_or_nothing, check_concurrent, power_loss, read_file_bytes, run_command,
+}
+import ./main
+
+const earlier = """
+  at 2027-01-07T18:00:00Z
+  reading grid 0
+  reading load 700
+  decide first
+    need grid within 5s
+    timeout 1m
+    otherwise run
+  end
+  decide second
+    need battery within 5s
+    timeout 1m
+    otherwise rest
+  end
+  """
+
+// Each begins with `at` and then moves the clock, so that it can't take effect twice.
+const append = "at 2027-01-07T18:00:10Z\nreading battery 40\nwait 1s"
+const compact = "{append}\ncleanup 0s"
+
+const reads: List<Text> = ["status home", "readings home", "decisions home"]
+
+fn with_scripts(scene: fn()) {
+  scenarios.run(
+    main.main,
+    autostart: false,
+    files: [
+      ("earlier", earlier),
+      ("append", append),
+      ("compact", compact),
+      ("solar", "reading solar 5"),
+    ],
+    scene,
+  )
+}
+
+fn with_store(scene: fn()) {
+  with_scripts(() => {
+    expect run_command("run home earlier").exit_code == 0
+    scene()
+  })
+}
+
+test "whatever fails, a script that adds to the logs is all or nothing" with scenarios {
+  with_store(() => check_all_or_nothing("run home append", reads: reads))
+}
+
+test "whatever fails, a script that cleans up is all or nothing" with scenarios {
+  // The old log stays if it can't be removed after the commit. The next test covers that.
+  with_store(() => check_all_or_nothing("run home compact", reads: reads, ignored_files: [
+    "home/readings-0",
+  ]))
+}
+
+test "whatever fails in a cleanup, the next run leaves only one log of readings" with scenarios {
+  with_store(() => {
+    _ = simulate(() => run_command("run home compact"))
+    expect run_command("run home solar").exit_code == 0
+    expect ["0", "1"].count(n => read_file_bytes("home/readings-{n}") is not none) == 1
+  })
+}
+
+test "whatever fails, a new store keeps a decision that was printed, and stays usable"
+    with scenarios {
+  with_scripts(() => {
+    told = simulate(() => run_command("run home earlier")).stdout.contains("first committed")
+    if told { power_loss() }
+
+    again = run_command("run home earlier")
+    is_repeat = again.stderr == "fresh: line 4: there's already a decision named first\n"
+    expect is_repeat or (again.exit_code == 0 and not told)
+
+    power_loss()
+    expect run_command("decisions home").stdout.starts_with("first: run")
+    expect run_command("readings home").stdout.lines().size == 2
+  })
+}
+
+table Concurrent | arguments: Str {
+  append         | "run home append"
+  compact        | "run home compact"
+  solar          | "run home solar"
+  inspect        | "readings home"
+}
+
+test "two commands at once act as if one ran after the other" (
+  first: Concurrent,
+  second: Concurrent,
+) with scenarios {
+  with_store(() => check_concurrent(first.arguments, second.arguments, reads: reads))
+}
+
+test "two runs can make the same store at once" with scenarios {
+  with_scripts(() => check_concurrent("run home earlier", "run home solar", reads: reads))
+}
