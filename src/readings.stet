@@ -1,60 +1,72 @@
 // The stored versions of every sensor. A reading is identified by its sensor and the time when it
 // was taken, and may arrive after newer ones.
 import bytes { Bytes }
+import sorted { SortedMap }
 
 pub type Value = Decimal(6)
 pub data Reading { sensor: Text, taken: Moment, value: Value }
 pub Reading is Bytes { is_saved = true }
 
-data Version { taken: Moment, value: Value }
-
-// One sensor's versions, oldest first.
-type History { versions: List<Version> = [] }
-  claim every i in 0..@versions.size {
-    every j in 0..i { @versions[j].taken < @versions[i].taken }
-  }
+// One sensor's values, by the time when they were taken.
+type History { versions: SortedMap<Moment, Value> }
+  claim @versions.is_valid()
 
 pub type Readings { histories: Map<Text, History> = Map() }
 
 // A reading conflicts with one that has the same sensor and time, but another value.
 pub type Addition = added | repeated | conflicting
 
-fn Version.of(self, sensor: Str) -> Reading { Reading { sensor, taken: @taken, value: @value } }
+fn History.new() -> History { History { versions: SortedMap.new() } }
 
-fn History.count_up_to(self, limit: Moment) -> Int {
-  claim 0 <= result <= @versions.size
-  claim every i in 0..@versions.size { (i < result) == (@versions[i].taken <= limit) }
-
-  @versions.partition_point(version => version.taken <= limit)
+spec fn History.holds(self, taken: Moment, value: Value) -> Bool {
+  @versions.value_of(taken) == value
 }
 
-fn History.add(edit self, version: Version) -> Addition {
-  claim every other: Version {
-    @versions.has(other) == ((old @versions).has(other) or (result is :added and other == version))
+fn History.add(edit self, taken: Moment, value: Value) -> Addition {
+  claim every t: Moment {
+    every v: Value {
+      @holds(t, v) == ((old self).holds(t, v) or (result is :added and t == taken and v == value))
+    }
   }
 
-  at = @count_up_to(version.taken)
-  if at > 0 and @versions[at - 1].taken == version.taken {
-    return if @versions[at - 1].value == version.value { :repeated } else { :conflicting }
+  if @versions.get(taken) is some(stored) {
+    return if stored == value { :repeated } else { :conflicting }
   }
 
-  @versions.insert(at, version)
+  _ = @versions.put(taken, value)
   :added
 }
 
-fn History.filter(self, sensor: Str, keeps: fn(Reading) -> Bool) -> History {
-  claim every version: Version {
-    result.versions.has(version) == (@versions.has(version) and keeps(version.of(sensor)))
+fn History.newest(self, limit: Moment) -> (Moment, Value)? {
+  claim if result is some((taken, value)) { @holds(taken, value) and taken <= limit }
+  claim every t: Moment {
+    if @versions.value_of(t) is not none and t <= limit {
+      result is some((taken, _)) and t <= taken
+    }
   }
 
-  History { versions: @versions.filter(version => keeps(version.of(sensor))) }
+  var older = @versions.iter().at_most(limit).descending()
+  entry = try older.next()
+  (entry.key, entry.value)
+}
+
+fn History.filter(self, sensor: Str, keeps: fn(Reading) -> Bool) -> History {
+  claim every taken: Moment {
+    every value: Value {
+      result.holds(taken, value)
+        == (@holds(taken, value) and keeps(Reading { sensor, taken, value }))
+    }
+  }
+
+  var versions = copy @versions
+  versions.retain((taken, value) => keeps(Reading { sensor, taken, value }))
+  History { versions }
 }
 
 pub fn Readings.new() -> Readings { Readings {} }
 
 pub spec fn Readings.holds(self, reading: Reading) -> Bool {
-  @histories.get(reading.sensor) is some(history)
-    and history.versions.has(Version { taken: reading.taken, value: reading.value })
+  @histories.get(reading.sensor) is some(history) and history.holds(reading.taken, reading.value)
 }
 
 pub fn Readings.add(edit self, reading: Reading) -> Addition {
@@ -62,8 +74,8 @@ pub fn Readings.add(edit self, reading: Reading) -> Addition {
     @holds(other) == ((old self).holds(other) or (result is :added and other == reading))
   }
 
-  edit history = @histories.get_or_insert(reading.sensor, History {})
-  history.add(Version { taken: reading.taken, value: reading.value })
+  edit history = @histories.get_or_insert(reading.sensor, History())
+  history.add(reading.taken, reading.value)
 }
 
 // Returns the sensor's newest reading that was taken at the limit or before it.
@@ -79,8 +91,8 @@ pub fn Readings.newest(self, sensor: Str, limit: Moment) -> Reading? {
   }
 
   history = try @histories.get(sensor)
-  version = try history.versions.get(history.count_up_to(limit) - 1)
-  version.of(sensor)
+  (taken, value) = try history.newest(limit)
+  Reading { sensor, taken, value }
 }
 
 pub fn Readings.has(self, reading: Reading) -> Bool {
@@ -114,7 +126,7 @@ pub fn Readings.sensors(self) -> List<Text> { @histories.keys().sorted() }
 // Oldest first.
 pub fn Readings.of_sensor(self, sensor: Str) -> List<Reading> {
   history = @histories.get(sensor) else return []
-  history.versions.map(version => version.of(sensor))
+  history.versions.iter().map((taken, value) => Reading { sensor, taken, value })
 }
 
 // In order of sensor, and then of time.
