@@ -42,31 +42,66 @@ pub spec fn Demand.is_available(self, readings: Readings, set: [Reading], now: M
 
 // Finds the compatible set that has the newest reading of every sensor, and so also has the newest
 // oldest reading.
-//
-// It takes each sensor's newest reading up to a ceiling. If those lie too far apart, the oldest of
-// them can't be bettered, so no compatible set reaches more than `max_apart` past it. That's the
-// next ceiling. Each round gets past at least one stored version.
 pub fn Demand.search(self, readings: Readings, now: Moment) -> List<Reading>? {
   claim terminates
   claim if result is some(picked) { @is_available(readings, picked, now) }
   claim every rival: List<Reading> {
-    if @is_available(readings, rival, now) {
-      result is some(picked) and every i in 0..rival.size { rival[i].taken <= picked[i].taken }
+    if @is_available(readings, rival, now) { result is some(picked) and is_no_older(picked, rival) }
+  }
+
+  @search_between(readings, now, none, now)
+}
+
+// Whether a new reading is worth a search. This looks only at the versions near it, so a long wait
+// doesn't go through the same ones again for each reading.
+pub fn Demand.has_set_near(self, readings: Readings, new: Reading, now: Moment) -> Bool {
+  claim every rival: List<Reading> {
+    if @is_available(readings, rival, now) and rival.has(new) { result }
+  }
+
+  @could_use(new, now)
+    and @search_between(readings, now, new.taken - @max_apart, new.taken + @max_apart) is not none
+}
+
+spec fn is_no_older(picked: [Reading], rival: [Reading]) -> Bool {
+  picked.size == rival.size and every i in 0..rival.size { rival[i].taken <= picked[i].taken }
+}
+
+spec fn lies_between(set: [Reading], earliest: Moment?, latest: Moment) -> Bool {
+  every one in set { (earliest else one.taken) <= one.taken <= latest }
+}
+
+// Takes each sensor's newest reading up to a ceiling. If those lie too far apart, the oldest of
+// them can't be bettered, so no compatible set reaches more than `max_apart` past it. That's the
+// next ceiling. Each round gets past at least one stored version.
+fn Demand.search_between(
+  self,
+  readings: Readings,
+  now: Moment,
+  earliest: Moment?,
+  latest: Moment,
+) -> List<Reading>? {
+  claim terminates
+  claim if result is some(picked) { @is_available(readings, picked, now) }
+  claim every rival: List<Reading> {
+    if @is_available(readings, rival, now) and lies_between(rival, earliest, latest) {
+      result is some(picked) and is_no_older(picked, rival)
     }
   }
 
-  var ceiling = now
+  var ceiling = min(latest, now)
   loop {
     decreases ceiling.micros() + (1 << 59)
     invariant ceiling <= now
     invariant every rival: List<Reading> {
-      if @is_available(readings, rival, now) {
+      if @is_available(readings, rival, now) and lies_between(rival, earliest, latest) {
         every one in rival { one.taken <= ceiling }
       }
     }
 
     set = try @newest_fresh(readings, ceiling, now)
     oldest = oldest_time(set)
+    if earliest is some(floor) and oldest < floor { return none }
     if set.all(reading => reading.taken - oldest <= @max_apart) { return set }
     ceiling = oldest + @max_apart
   }

@@ -83,7 +83,9 @@ fn Engine.receive(edit self, reading: Reading) {
   @note(:stored(reading))
 
   for index in 0..@open.size {
-    if @open[index].attempt is none and @open[index].could_use(reading, @store.now) {
+    // One that's waiting had no compatible set, so any set that it has now includes this reading.
+    if @open[index].attempt is not none { continue }
+    if @open[index].question.demand.has_set_near(@store.readings, reading, @store.now) {
       _ = @pick(index)
     }
   }
@@ -135,15 +137,14 @@ fn Engine.finish(edit self, index: Int, evidence: [Reading]) {
 fn Engine.clean_up(edit self, max_age: Span) {
   before = @store.readings.count()
   now = @store.now
-  @store.clean_up(max_age, reading => @open.any(transaction => transaction.could_use(reading, now)))
+  @store.clean_up(
+    max_age,
+    reading => @open.any(open => open.question.demand.could_use(reading, now)),
+  )
   kept = @store.readings.count()
   @note(:cleaned(before - kept, kept))
 }
 
 fn Transaction.due(self) -> Moment {
   if @attempt is some(attempt) { min(attempt.ends, @deadline) } else { @deadline }
-}
-
-fn Transaction.could_use(self, reading: Reading, now: Moment) -> Bool {
-  @question.demand.could_use(reading, now)
 }
