@@ -38,7 +38,7 @@ test "each exit code" with scenarios {
   with_tool(() => {
     expect run_command("run home", input: "wait 1s\nat 1970-01-01T00:00:00Z") == CommandResult {
       exit_code: 1,
-      stderr: "fresh: line 2: the clock is at 1970-01-01T00:00:01.000Z, and can't go back\n",
+      stderr: "fresh: line 2: the clock is at 1970-01-01T00:00:01Z, and can't go back\n",
     }
 
     expect run_command("run home x")

@@ -1,6 +1,7 @@
 // The clock, the readings and the committed decisions. Only this module can change them, so its
 // claims hold whatever the engine does.
 import bytes { Bytes }
+import time
 import ./demand { Demand, Span }
 import ./policy { Policy }
 import ./readings { Reading, Readings }
@@ -39,9 +40,10 @@ pub type Refusal =
 Refusal is Shown {
   fn text(self) -> Text {
     match self {
-      :clock_goes_back(now) => "the clock is at {now}, and can't go back"
+      :clock_goes_back(now) => "the clock is at {time.Timestamp.of(now)}, and can't go back"
       :time_out_of_range => "that goes past the year 9999"
-      :future_reading(now) => "the clock is at {now}, which is before this reading was taken"
+      :future_reading(now) =>
+        "the clock is at {time.Timestamp.of(now)}, which is before this reading was taken"
       :conflicting_reading => "this sensor already has another value at that time"
       :name_in_use(name) => "there's already a decision named {name}"
     }
