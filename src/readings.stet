@@ -23,6 +23,8 @@ spec fn History.holds(self, taken: Moment, value: Value) -> Bool {
 }
 
 fn History.add(edit self, taken: Moment, value: Value) -> Addition {
+  claim (result is :added) == ((old @versions).value_of(taken) is none)
+  claim (result is :repeated) == (old self).holds(taken, value)
   claim every t: Moment {
     every v: Value {
       @holds(t, v) == ((old self).holds(t, v) or (result is :added and t == taken and v == value))
@@ -69,7 +71,14 @@ pub spec fn Readings.holds(self, reading: Reading) -> Bool {
   @histories.get(reading.sensor) is some(history) and history.holds(reading.taken, reading.value)
 }
 
+pub spec fn Readings.value_at(self, sensor: Text, taken: Moment) -> Value? {
+  history = try @histories.get(sensor)
+  history.versions.value_of(taken)
+}
+
 pub fn Readings.add(edit self, reading: Reading) -> Addition {
+  claim (result is :repeated) == (old self).holds(reading)
+  claim (result is :added) == ((old self).value_at(reading.sensor, reading.taken) is none)
   claim every other: Reading {
     @holds(other) == ((old self).holds(other) or (result is :added and other == reading))
   }

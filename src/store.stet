@@ -73,6 +73,10 @@ pub fn Store.set_clock(edit self, now: Moment) {
 
 // Returns false if the same reading was already stored.
 pub fn Store.add(edit self, reading: Reading) -> Bool {
+  claim every other: Reading {
+    @readings.holds(other) == ((old self).readings.holds(other) or (succeeds and other == reading))
+  }
+
   if reading.taken > @now { fail Refusal.future_reading(@now) }
   match @readings.add(reading) {
     :added => true
