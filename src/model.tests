@@ -1,138 +1,281 @@
-// A slow, plain version of the engine, which shares none of its code. It has three sensors, moves
-// the clock a second at a time, and tries every set of readings.
+// A slow, plain version of the program, which shares none of its code. It makes up a script a step
+// at a time, and works out what should be printed. It moves the clock a tick at a time, and tries
+// every set of readings.
 import random
-import ./demand { Demand, Need, Needs }
-import ./engine { Engine, Plan, Step }
-import ./policy { Policy }
-import ./samples { second }
-import ./store { Question, Store }
+import time
+import ./engine { Engine }
+import ./report
+import ./script
+import ./store { Store }
 
-const sensors: List<Text> = ["battery", "load", "grid"]
+// There are few of each, so that steps often meet.
+const sensors: List<Text> = ["battery", "grid", "load"]
+const names: List<Text> = List.filled_by(12, n => "job{n}")
+const symbols: List<Text> = ["<", "<=", "=", ">=", ">"]
+const ticks: List<Duration> = [1us, 300ms, 1s]
 
-// Times are in seconds. A set is the times of its readings, in the order of `sensors`, and a job
-// needs one sensor for each of its ages.
+// In rising order. The model knows a value by its place in this list.
+const values: List<Text> = ["-1.5", "0", "0.000001", "28"]
+
+// Times are in ticks since 1970.
+data Sample { sensor: Text, taken: Int, value: Int }
+data Want { sensor: Text, age: Int }
+data Check { sensor: Text, symbol: Text, limit: Int }
+
+// The action of the rule at index N is "actN".
 data Job {
   name: Text,
-  ages: List<Int>,
+  wants: List<Want>,
+  rules: List<List<Check>>,
   apart: Int,
   takes: Int,
   deadline: Int,
-  set: List<Int>? = none,
+  set: List<Sample>? = none,
   ends: Int = 0,
 }
 
 type Model {
+  tick: Duration,
   now: Int = 0,
-  times: List<List<Int>> = [[], [], []],
-  jobs: List<Job> = [],
-  commits: List<(Text, Int, List<Int>)> = [],
+  samples: List<Sample> = [],
+  open: List<Job> = [],
+  committed: List<Job> = [],
+  printed: Text = "",
 }
 
-fn Job.allows(self, set: [Int], now: Int) -> Bool {
-  (every i in 0..set.size { now - set[i] <= @ages[i] })
-    and set.all(a => set.all(b => a - b <= @apart))
+// A step's lines, and whether the program should refuse them.
+data Move { lines: Text, is_refused: Bool = false }
+
+fn Job.is_fresh(self, sample: Sample, now: Int) -> Bool {
+  @wants.any(want => want.sensor == sample.sensor and now - sample.taken <= want.age)
 }
 
-fn Model.best_set(self, job: Job) -> List<Int>? {
-  var sets: List<List<Int>> = [[]]
-  for i in 0..job.ages.size {
-    sets = sets.flat_map(set => @times[i].map(time => set + [time]))
+fn Job.allows(self, set: [Sample], now: Int) -> Bool {
+  set.all(a => @is_fresh(a, now) and set.all(b => a.taken - b.taken <= @apart))
+}
+
+fn Job.action(self, set: [Sample]) -> Text {
+  for index, rule in @rules {
+    if rule.all(check => check.passes(set)) { return "act{index}" }
   }
 
-  sets
-    .filter(set => job.allows(set, @now))
-    .max_by(set => (set.min() else panic("no needs"), set.sum()))
+  "rest"
+}
+
+fn Check.passes(self, set: [Sample]) -> Bool {
+  sample = set.first_where(one => one.sensor == @sensor) else panic("it's one of the job's")
+  @symbol.has(if sample.value < @limit { '<' } else if sample.value > @limit { '>' } else { '=' })
+}
+
+fn Check.text(self) -> Text { "{@sensor} {@symbol} {values[@limit]}" }
+
+fn Job.rule_lines(self) -> Text {
+  var text = ""
+  for index, rule in @rules {
+    text += "  if {rule.map(check => check.text()).join(" and ")} then act{index}\n"
+  }
+
+  text + "  otherwise rest\n"
+}
+
+fn Model.span(self, count: Int) -> Text { "{@tick * count}" }
+
+fn Model.time(self, count: Int) -> Text { "{time.Timestamp.of(Moment.epoch() + @tick * count)}" }
+
+fn Model.ages(self, set: [Sample]) -> Text {
+  set.map(one => "{one.sensor}={values[one.value]} ({@span(@now - one.taken)} old)").join(", ")
+}
+
+fn Model.print(edit self, words: Str) { @printed += "{@time(@now)} {words}\n" }
+
+fn Model.best_set(self, job: Job) -> List<Sample>? {
+  var sets: List<List<Sample>> = [[]]
+  for want in job.wants {
+    choices = @samples.filter(sample => sample.sensor == want.sensor)
+    sets = sets.flat_map(set => choices.map(sample => set + [sample]))
+  }
+
+  sets.filter(set => job.allows(set, @now)).max_by(set => {
+    times = set.map(sample => sample.taken)
+    (times.min() else panic("a job wants something"), times.sum())
+  })
+}
+
+fn Model.pick(edit self, edit job: Job) {
+  (job.set, job.ends) = (@best_set(job), @now + job.takes)
+  if job.set is some(set) { @print("{job.name} picked {@ages(set)}") }
+}
+
+fn Model.start(edit self, edit job: Job) {
+  @pick(edit job)
+  if job.set is none { @print("{job.name} waiting") }
 }
 
 // Returns whether the job is still open.
 fn Model.work_on(edit self, edit job: Job) -> Bool {
-  loop {
-    if job.set is none { (job.set, job.ends) = (@best_set(job), @now + job.takes) }
-    set = job.set else return @now < job.deadline
-    if @now < job.ends { return @now < job.deadline }
+  if job.set is some(set) and job.ends == @now {
     if job.allows(set, @now) {
-      @commits.push((job.name, @now, set))
+      @print("{job.name} committed {job.action(set)}")
+      @committed.push(job)
       return false
     }
 
-    job.set = none
+    @print("{job.name} expired {@ages(set.filter(one => not job.is_fresh(one, @now)))}")
+    @start(edit job)
   }
+
+  if @now == job.deadline { @print("{job.name} timed out") }
+  @now < job.deadline
 }
 
+// Every waiting job searches again, whatever has happened, and then each does what's due.
 fn Model.settle(edit self) {
-  for waiting in replace(edit @jobs, []) {
-    var job = waiting
-    if @work_on(edit job) { @jobs.push(job) }
+  var jobs = replace(edit @open, [])
+  for edit job in jobs {
+    if job.set is none { @pick(edit job) }
+  }
+
+  for edit job in jobs {
+    if @work_on(edit job) { @open.push(job) }
   }
 }
 
-fn Model.keeps(self, sensor: Int, time: Int, max_age: Int) -> Bool {
-  @now - time <= max_age
-    or @commits.any(commit => commit.2.get(sensor) == time)
-    or @jobs.any(job => job.ages.get(sensor) is some(age) and @now - time <= age)
-}
-
-// Takes a random step, and returns the same step for the engine.
-fn Model.step(edit self, edit rng: random.Rng, name: Str) -> Step {
-  match rng.below(12) {
-    0..=2 => {
-      seconds = rng.below(5)
-      for _ in 0..seconds {
-        @now += 1
-        @settle()
-      }
-
-      :wait(1s * seconds)
-    }
-    3..=8 => {
-      (sensor, time) = (rng.below(3), @now - rng.below(2) * rng.below(8))
-      _ = @times[sensor].push_unique(time)
-      :reading(sensors[sensor], 1, second(time))
-    }
-    9..=10 => {
-      ages = List.filled_by(1 + rng.below(3), _ => rng.below(12))
-      job = Job {
-        name,
-        ages,
-        apart: rng.below(4),
-        takes: rng.below(4),
-        deadline: @now + rng.below(15),
-      }
-
-      @jobs.push(job)
-      :decide(job.plan(@now))
-    }
-    else => {
-      max_age = rng.below(6)
-      @times = List.filled_by(3, i => @times[i].filter(time => @keeps(i, time, max_age)))
-      :cleanup(1s * max_age)
-    }
+fn Model.move_clock(edit self, edit rng: random.Rng) -> Move {
+  count = rng.below(6) - 1
+  if count < 0 {
+    return Move { lines: "at {@time(@now - 1)}\n", is_refused: true }
   }
+
+  for _ in 0..count {
+    @now += 1
+    @settle()
+  }
+
+  Move { lines: if rng.below(2) == 0 { "wait {@span(count)}\n" } else { "at {@time(@now)}\n" } }
 }
 
-fn Job.plan(self, now: Int) -> Plan {
-  needs: Needs =
-    List.filled_by(@ages.size, i => Need { sensor: sensors[i], max_age: 1s * @ages[i] })
-  demand = Demand { needs, max_apart: 1s * @apart }
-  question = Question { name: @name, demand, policy: Policy { rules: [], otherwise: "run" } }
-  Plan { question, takes: 1s * @takes, timeout: 1s * (@deadline - now) }
+fn Model.read(edit self, edit rng: random.Rng) -> Move {
+  taken = if rng.below(2) == 0 { @now } else { @now + 1 - rng.below(10) }
+  sample = Sample { sensor: sensors[rng.below(3)], taken, value: rng.below(values.size) }
+  when = if taken == @now { "" } else { " taken {@time(taken)}" }
+  rival = @samples.first_where(other => other.sensor == sample.sensor and other.taken == taken)
+  is_refused = taken > @now or (rival is some(stored) and stored.value != sample.value)
+  if not is_refused { _ = @samples.push_unique(sample) }
+  Move { lines: "reading {sample.sensor} {values[sample.value]}{when}\n", is_refused }
+}
+
+fn Model.random_job(self, edit rng: random.Rng) -> Job {
+  var order = copy sensors
+  rng.shuffle(edit order)
+  wants = order[..1 + rng.below(3)].map(sensor => Want { sensor, age: rng.below(12) })
+  rules = List.filled_by(rng.below(3), _ => List.filled_by(1 + rng.below(2), _ => Check {
+    sensor: wants[rng.below(wants.size)].sensor,
+    symbol: symbols[rng.below(symbols.size)],
+    limit: rng.below(values.size),
+  }))
+
+  (name, apart, takes) = (names[rng.below(names.size)], rng.below(4), rng.below(4))
+  Job { name, wants, rules, apart, takes, deadline: @now + rng.below(15) }
+}
+
+fn Model.decide(edit self, edit rng: random.Rng) -> Move {
+  var job = @random_job(edit rng)
+  timeout = job.deadline - @now
+  lines = "decide {job.name}\n"
+    + job.wants.map(want => "  need {want.sensor} within {@span(want.age)}\n").join("")
+    + "  apart {@span(job.apart)}\n  takes {@span(job.takes)}\n  timeout {@span(timeout)}\n"
+    + "{job.rule_lines()}end\n"
+
+  is_refused = job.takes > timeout or (@open + @committed).any(other => other.name == job.name)
+  if not is_refused {
+    @start(edit job)
+    @open.push(job)
+  }
+
+  Move { lines, is_refused }
+}
+
+fn Model.clean_up(edit self, max_age: Int) -> Move {
+  kept = @samples.filter(sample => {
+    @now - sample.taken <= max_age
+      or @committed.any(job => job.set is some(set) and set.has(sample))
+      or @open.any(job => job.is_fresh(sample, @now))
+  })
+
+  removed = @samples.size - kept.size
+  @print("cleanup removed {removed} reading{if removed == 1 { "" } else { "s" }}, kept {kept.size}")
+  @samples = kept
+  Move { lines: "cleanup {@span(max_age)}\n" }
+}
+
+// Takes a random step. One that's refused leaves the model as it was.
+fn Model.step(edit self, edit rng: random.Rng) -> Move {
+  move = match rng.below(14) {
+    0..=3 => @move_clock(edit rng)
+    4..=9 => @read(edit rng)
+    10..=11 => @decide(edit rng)
+    else => @clean_up(rng.below(8))
+  }
+
+  @settle()
+  move
+}
+
+fn Model.sample_text(self, sample: Sample) -> Text {
+  "{sample.sensor} {values[sample.value]} taken {@time(sample.taken)}"
+}
+
+// What `fresh readings` prints.
+fn Model.readings(self) -> Text {
+  in_order = @samples.sorted_by(sample => (sample.sensor[..], sample.taken))
+  in_order.map(sample => "{@sample_text(sample)}\n").join("")
+}
+
+// What `fresh decisions` prints.
+fn Model.decisions(self) -> Text {
+  var text = ""
+  for job in @committed {
+    set = job.set else panic("it has committed")
+    text += "{job.name}: {job.action(set)}, committed {@time(job.ends)}\n"
+    var apart = 0
+    for i, sample in set {
+      age = "{@span(job.ends - sample.taken)} old, limit {@span(job.wants[i].age)}"
+      text += "  {@sample_text(sample)}, {age}\n"
+      for other in set { apart = max(apart, sample.taken - other.taken) }
+    }
+
+    text += "  {@span(apart)} apart, limit {@span(job.apart)}\n{job.rule_lines()}"
+  }
+
+  text
+}
+
+// What `fresh status` prints.
+fn Model.status(self) -> Text {
+  var text = "clock {@time(@now)}\nreadings {@samples.size}\ndecisions {@committed.size}\n"
+  for job in @open {
+    state = if job.set is some(set) { "working on {@ages(set)}" } else { "waiting" }
+    text += "open {job.name}: {state}, times out {@time(job.deadline)}\n"
+  }
+
+  text
 }
 
 test "the engine agrees with the model after every step" (seed: u64) {
-  var rng = random.new(seed), model = Model {}, engine = Engine(Store.new(), [])
-  for number in 0..80 {
-    engine.apply(model.step(edit rng, "job{number}"))
-    model.settle()
-
-    commits = engine.store.decisions.map((name, decision) => {
-      (name, decision.committed.seconds(), decision.evidence.map(one => one.taken.seconds()))
-    })
-
-    expect commits == model.commits
-    expect engine.open.map(open => open.question.name) == model.jobs.map(job => job.name)
-    for i, sensor in sensors {
-      expect engine.store.readings.of_sensor(sensor).map(one => one.taken.seconds())
-        == model.times[i].sorted()
+  var rng = random.new(seed), engine = Engine(Store.new(), [])
+  var model = Model { tick: ticks[rng.below(ticks.size)] }
+  for _ in 0..150 {
+    (move, seen) = (model.step(edit rng), engine.events.size)
+    if move.is_refused {
+      expect script.each_step(move.lines, step => engine.apply(step)) fails script.Mistake { .. }
+    } else {
+      script.each_step(move.lines, step => engine.apply(step))
     }
+
+    printed = engine.events[seen..].filter_map(report.event_line).join("")
+    expect printed == replace(edit model.printed, "")
+    expect report.status_lines(engine).join("") == model.status()
+    expect engine.store.readings.all().map(report.reading_line).join("") == model.readings()
+    expect engine.store.decisions.values().map(report.decision_text).join("") == model.decisions()
   }
 }
