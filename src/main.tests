@@ -125,6 +125,15 @@ test "a cleanup may remove everything, and a removed reading may come again" wit
   })
 }
 
+test "a cleanup that removes nothing doesn't undo an earlier one in the same script"
+    with scenarios {
+  with_tool(() => {
+    _ = run_script("reading grid 1\nwait 1s")
+    _ = run_script("reading load 2\ncleanup 0s\ncleanup 0s")
+    expect run_command("readings home").stdout == "load 2 taken 1970-01-01T00:00:01Z\n"
+  })
+}
+
 const outage_evidence = """
   outage: run-generator, committed 2027-01-07T18:00:27Z
     battery 28 taken 2027-01-07T18:00:00Z, 27s old, limit 300s

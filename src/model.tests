@@ -3,7 +3,9 @@
 // every set of readings.
 import random
 import time
+import server/scenarios { CommandResult, power_loss, run_command }
 import ./engine { Engine }
+import ./main
 import ./report
 import ./script
 import ./store { Store }
@@ -278,4 +280,79 @@ test "the engine agrees with the model after every step" (seed: u64) {
     expect engine.store.readings.all().map(report.reading_line).join("") == model.readings()
     expect engine.store.decisions.values().map(report.decision_text).join("") == model.decisions()
   }
+}
+
+// Takes up to 20 steps, and leaves out those that would be refused.
+fn Model.valid_script(edit self, edit rng: random.Rng) -> Text {
+  moves = List.filled_by(rng.below(21), _ => @step(edit rng))
+  moves.filter(move => not move.is_refused).map(move => move.lines).join("")
+}
+
+// Takes steps up to the first one that's refused.
+fn Model.spoiled_script(edit self, edit rng: random.Rng) -> Text {
+  var text = ""
+  loop {
+    move = @step(edit rng)
+    text += move.lines
+    if move.is_refused { return text }
+  }
+}
+
+fn Model.contents(self) -> List<CommandResult> {
+  [@status(), @readings(), @decisions()].map(stdout => CommandResult { stdout })
+}
+
+fn saved_contents() -> List<CommandResult> {
+  ["status", "readings", "decisions"].map(command => run_command("{command} home"))
+}
+
+fn run_valid_script(edit model: Model, edit rng: random.Rng) {
+  result = run_command("run home", input: model.valid_script(edit rng))
+  expect result == CommandResult { stdout: replace(edit model.printed, "") }
+}
+
+test "each run leaves in the files what the model has, and one with a mistake leaves nothing" (
+  seed: u64,
+) with scenarios {
+  var rng = random.new(seed)
+  var model = Model { tick: ticks[rng.below(ticks.size)] }
+  scenarios.run(main.main, autostart: false, () => {
+    for _ in 0..8 {
+      run_valid_script(edit model, edit rng)
+      if rng.below(3) == 0 {
+        var discarded = copy model
+        refused = run_command("run home", input: discarded.spoiled_script(edit rng))
+        expect refused.exit_code == 1 and refused.stdout == ""
+      }
+
+      if rng.below(3) == 0 { power_loss() }
+      expect saved_contents() == model.contents()
+    }
+  })
+}
+
+test "whatever fails, any script is all or nothing, and the next one carries on from there" (
+  seed: u64,
+) with scenarios {
+  var rng = random.new(seed), model = Model { tick: 1s }
+  scenarios.run(main.main, autostart: false, () => {
+    for _ in 0..2 { run_valid_script(edit model, edit rng) }
+
+    var after = copy model
+    input = after.valid_script(edit rng)
+    result = simulate(() => run_command("run home", input: input))
+    expect replace(edit after.printed, "").starts_with(result.stdout)
+
+    // What a command has shown once has to outlast a power cut too.
+    if rng.below(2) == 0 { power_loss() }
+    seen = saved_contents()
+    was_told = result.exit_code == 0 or result.stdout != ""
+    if was_told or seen != model.contents() { model = after }
+    expect seen == model.contents()
+    power_loss()
+    expect saved_contents() == seen
+
+    run_valid_script(edit model, edit rng)
+    expect saved_contents() == model.contents()
+  })
 }
