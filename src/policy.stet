@@ -13,6 +13,28 @@ pub data Condition { sensor: Text, comparison: Comparison, limit: Value }
 pub data Rule { action: Text, conditions: List<Condition> }
 pub data Policy { rules: List<Rule>, otherwise: Text }
 
+// The meaning of a rule, which is written apart from the code below.
+spec fn Rule.holds_of(self, set: [Reading]) -> Bool {
+  every condition in @conditions {
+    any reading in set {
+      reading.sensor == condition.sensor
+        and if reading.value < condition.limit {
+          condition.comparison is :below | :at_most
+        } else if reading.value > condition.limit {
+          condition.comparison is :above | :at_least
+        } else {
+          condition.comparison is :at_most | :equal | :at_least
+        }
+    }
+  }
+}
+
+// The action is that of the first rule that holds, or `otherwise` if none does.
+pub spec fn Policy.calls_for(self, set: [Reading], action: Text) -> Bool {
+  first = @rules.find_where(rule => rule.holds_of(set))
+  action == if first is some(index) { @rules[index].action } else { @otherwise }
+}
+
 fn Condition.is_met_by(self, reading: Reading) -> Bool {
   reading.sensor == @sensor and match @comparison {
     :below => reading.value < @limit
@@ -24,11 +46,14 @@ fn Condition.is_met_by(self, reading: Reading) -> Bool {
 }
 
 fn Rule.applies(self, set: [Reading]) -> Bool {
+  claim result == @holds_of(set)
+
   @conditions.all(condition => set.any(reading => condition.is_met_by(reading)))
 }
 
-// The first rule that applies wins.
 pub fn Policy.action(self, set: [Reading]) -> Text {
+  claim @calls_for(set, result)
+
   rule = @rules.first_where(rule => rule.applies(set)) else return @otherwise
   rule.action
 }

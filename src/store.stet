@@ -21,6 +21,10 @@ pub type Store {
   claim every _, decision in @decisions {
     decision.question.demand.is_compatible(decision.evidence, decision.committed)
   }
+  // Each decision's action is the one that its rules give for its evidence.
+  claim every _, decision in @decisions {
+    decision.question.policy.calls_for(decision.evidence, decision.action)
+  }
   // Every reading that a decision cites is stored.
   claim every _, decision in @decisions {
     every cited in decision.evidence { @readings.holds(cited) }
@@ -95,6 +99,7 @@ pub fn Store.commit(edit self, question: Question, evidence: [Reading]) -> Decis
       and decision.question == question
       and decision.evidence == evidence
       and decision.committed == old @now
+      and question.policy.calls_for(evidence, decision.action)
   }
 
   claim if result is none { identical(self, old self) }
