@@ -71,6 +71,12 @@ pub spec fn Readings.holds(self, reading: Reading) -> Bool {
   @histories.get(reading.sensor) is some(history) and history.holds(reading.taken, reading.value)
 }
 
+pub spec fn Readings.has_none_after(self, now: Moment) -> Bool {
+  every reading: Reading {
+    if @holds(reading) { reading.taken <= now }
+  }
+}
+
 pub spec fn Readings.value_at(self, sensor: Text, taken: Moment) -> Value? {
   history = try @histories.get(sensor)
   history.versions.value_of(taken)

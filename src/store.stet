@@ -29,6 +29,12 @@ pub type Store {
   claim every _, decision in @decisions {
     every cited in decision.evidence { @readings.holds(cited) }
   }
+  // Each decision is found by its own name.
+  claim every name, decision in @decisions { decision.question.name == name }
+  // Nothing is from the future, and the clock never goes back.
+  claim every _, decision in @decisions { decision.committed <= @now }
+  claim @readings.has_none_after(@now)
+  claim every method { old @now <= @now }
   // No decision is ever changed or dropped.
   claim every method {
     every name, decision in (old self).decisions { @decisions.get(name) == decision }
@@ -58,25 +64,61 @@ pub fn Store.new() -> Store {
   Store { now: Moment.epoch(), readings: Readings.new(), decisions: Map() }
 }
 
+// Whether the decision could have been committed, by now, on these readings.
+spec fn Decision.is_justified(self, readings: Readings, now: Moment) -> Bool {
+  @committed <= now
+    and @question.demand.is_available(readings, @evidence, @committed)
+    and @question.policy.calls_for(@evidence, @action)
+}
+
 // Commits each saved decision again, and returns none unless they all come out the same.
 pub fn Store.restore(now: Moment, take readings: Readings, decisions: [Decision]) -> Store? {
-  var store = Store { now, readings, decisions: Map() }
-  for decision in decisions {
-    store.now = decision.committed
-    if store.commit(decision.question, decision.evidence) != decision { return none }
+  proved require readings.has_none_after(now)
+  claim if result is some(store) {
+    store.now == now
+      and identical(store.readings, old readings)
+      and store.decisions.values() == decisions
   }
 
-  store.now = now
+  claim (result is not none) == every i, decision in decisions {
+    decision.is_justified(old readings, now)
+      and every j in 0..i { decisions[j].question.name != decision.question.name }
+  }
+
+  var store = Store { now, readings, decisions: Map() }
+  for at, decision in decisions {
+    invariant store.now == now and identical(store.readings, old readings)
+    invariant store.decisions.values() == decisions[..at]
+
+    if decision.committed > now { return none }
+    if store.commit_at(decision.committed, decision.question, decision.evidence) != decision {
+      return none
+    }
+  }
+
   store
 }
 
+// Whatever the store has come to hold, loading it again isn't refused.
+pub proof fn every_store_can_be_restored(store: Store) {
+  claim Store.restore(store.now, store.readings, store.decisions.values()) is not none
+}
+
 pub fn Store.set_clock(edit self, now: Moment) {
+  claim fails == (now < old @now)
+  claim identical(self, Store { ..old self, now: max(old @now, now) })
+
   if now < @now { fail Refusal.clock_goes_back(@now) }
   @now = now
 }
 
 // Returns false if the same reading was already stored.
 pub fn Store.add(edit self, reading: Reading) -> Bool {
+  claim fails
+    == (reading.taken > old @now
+      or ((old @readings).value_at(reading.sensor, reading.taken) is some(value)
+        and value != reading.value))
+  claim if succeeds { result == not (old @readings).holds(reading) }
   claim every other: Reading {
     @readings.holds(other) == ((old self).readings.holds(other) or (succeeds and other == reading))
   }
@@ -104,12 +146,18 @@ pub fn Store.commit(edit self, question: Question, evidence: [Reading]) -> Decis
 
   claim if result is none { identical(self, old self) }
 
+  @commit_at(@now, question, evidence)
+}
+
+fn Store.commit_at(edit self, at: Moment, question: Question, evidence: [Reading]) -> Decision? {
+  proved require at <= @now
+
   if @decisions.has(question.name) { return none }
-  if not question.demand.accepts(evidence, @now) { return none }
+  if not question.demand.accepts(evidence, at) { return none }
   if not evidence.all(reading => @readings.has(reading)) { return none }
 
   action = question.policy.action(evidence)
-  decision = Decision { question, committed: @now, evidence: copy evidence, action }
+  decision = Decision { question, committed: at, evidence: copy evidence, action }
   @decisions[question.name] = decision
   decision
 }

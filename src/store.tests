@@ -58,4 +58,6 @@ test "a saved decision is restored only if it would commit again" {
   expect Store.restore(second(500), Readings.new(), [good]) is none
   expect Store.restore(second(500), readings, [Decision { ..good, committed: second(111) }]) is none
   expect Store.restore(second(500), readings, [Decision { ..good, action: "rest" }]) is none
+  expect Store.restore(second(500), readings, [good, good]) is none
+  expect Store.restore(second(109), readings, [good]) is none
 }
