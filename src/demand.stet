@@ -40,6 +40,44 @@ pub spec fn Demand.is_available(self, readings: Readings, set: [Reading], now: M
   @is_compatible(set, now) and every reading in set { readings.holds(reading) }
 }
 
+// Whether nothing but age is wrong with the set. Only a reading that has expired may be missing.
+pub spec fn Demand.has_only_aged(self, readings: Readings, set: [Reading], now: Moment) -> Bool {
+  set.size == @needs.size
+    and (every i in 0..set.size {
+      set[i].sensor == @needs[i].sensor
+        and set[i].taken <= now
+        and (readings.holds(set[i]) or now - set[i].taken > @needs[i].max_age)
+    })
+    and every a in set {
+      every b in set { a.taken - b.taken <= @max_apart }
+    }
+}
+
+// The check of a set that an earlier run picked.
+pub fn Demand.can_resume(self, readings: Readings, set: [Reading], now: Moment) -> Bool {
+  claim result == @has_only_aged(readings, set, now)
+
+  if set.size != @needs.size { return false }
+  for i, reading in set {
+    if reading.sensor != @needs[i].sensor or reading.taken > now { return false }
+    if @needs[i].accepts(reading, now) and not readings.has(reading) { return false }
+  }
+
+  set.all(a => set.all(b => a.taken - b.taken <= @max_apart))
+}
+
+pub fn Demand.expired(self, set: [Reading], now: Moment) -> List<Reading> {
+  require set.size == @needs.size
+  claim result.is_empty() == every i in 0..set.size { now - set[i].taken <= @needs[i].max_age }
+
+  var expired = List<Reading>()
+  for i, reading in set {
+    if now - reading.taken > @needs[i].max_age { expired.push(reading) }
+  }
+
+  expired
+}
+
 // Finds the compatible set that has the newest reading of every sensor, and so also has the newest
 // oldest reading.
 pub fn Demand.search(self, readings: Readings, now: Moment) -> List<Reading>? {

@@ -71,7 +71,7 @@ fn load(folder: Path, manifest: Manifest) -> Engine {
   decisions = read_log<Decision>(folder, decisions_name, manifest.decisions)
   store = Store.restore(manifest.now, readings, decisions)
     else fail Damaged { file: decisions_name }
-  Engine(store, manifest.open)
+  Engine.resume(store, manifest.open) else fail Damaged { file: manifest_name }
 }
 
 // Returns the manifest that would commit what was written.

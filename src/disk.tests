@@ -1,5 +1,6 @@
 // Files whose checksums are right, but which no run could have written.
 import system { FakeDisk }
+import ./engine { Attempt }
 import ./samples { question, reading, second }
 
 with Fs, Disk, FileInfo, FileControl = FakeDisk.new()
@@ -7,10 +8,11 @@ with Fs, Disk, FileInfo, FileControl = FakeDisk.new()
 const evidence: List<Reading> = [reading("battery", 95), reading("load", 100)]
 
 // The clock is at second 100.
-fn forge(readings: List<Reading>, decisions: List<Decision> = []) {
+fn forge(readings: List<Reading>, decisions: List<Decision> = [], open: List<Transaction> = []) {
   io.make_folders("home")
   write_manifest("home", Manifest {
     now: second(100),
+    open,
     readings: append_batch("home", "readings-0", Extent {}, readings),
     decisions: append_batch("home", "decisions", Extent {}, decisions),
   })
@@ -28,4 +30,19 @@ test "a saved decision that's from the future is damage" {
 
   forge(evidence, [Decision { ..decision, committed: second(101) }])
   expect inspect("home") fails Damaged { file: "decisions" }
+}
+
+test "a saved transaction that's overdue, is there twice or has lost a reading is damage" {
+  attempt = Attempt { evidence, ends: second(101) }
+  working = Transaction { question: question("a"), takes: 1s, deadline: second(105), attempt }
+  forge(evidence, open: [working])
+  expect inspect("home").open == [working]
+
+  match each(0..3) {
+    0 => forge(evidence, open: [Transaction { ..working, deadline: second(99) }])
+    1 => forge(evidence, open: [working, working])
+    else => forge([evidence[0]], open: [working])
+  }
+
+  expect inspect("home") fails Damaged { file: "manifest" }
 }

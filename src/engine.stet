@@ -37,13 +37,57 @@ pub type Engine {
   pub readonly open: List<Transaction>,   // In the order in which they began.
   pub readonly events: List<Event> = [],  // All that has happened since the engine was made.
 }
+  claim are_intact(@open, @store)
 
-pub fn Engine.new(take store: Store, take open: List<Transaction>) -> Engine {
+// Nothing is overdue, each name is free to commit under, and only age can spoil a set that's being
+// worked on. So a cleanup never takes a fresh reading from such a set.
+spec fn are_intact(open: [Transaction], store: Store) -> Bool {
+  every i, transaction in open {
+    transaction.is_intact(store)
+      and every j in 0..i { open[j].question.name != transaction.question.name }
+  }
+}
+
+spec fn Transaction.is_intact(self, store: Store) -> Bool {
+  store.now <= @due()
+    and not store.decisions.has(@question.name)
+    and if @attempt is some(attempt) {
+      @question.demand.has_only_aged(store.readings, attempt.evidence, store.now)
+    }
+}
+
+// Returns none if the open transactions don't fit the store.
+pub fn Engine.resume(take store: Store, take open: List<Transaction>) -> Engine? {
+  claim (result is not none) == are_intact(old open, old store)
+  claim if result is some(engine) {
+    identical(engine.store, old store) and engine.open == old open and engine.events.is_empty()
+  }
+
+  var names = Set<Text>()
+  for at, transaction in open {
+    invariant are_intact(open[..at], store)
+    invariant every name: Text {
+      names.has(name) == open[..at].any(one => one.question.name == name)
+    }
+
+    if names.has(transaction.question.name) or not transaction.can_resume(store) { return none }
+    names.add(transaction.question.name)
+  }
+
   Engine { store, open }
 }
 
-// A step that fails changes nothing.
+fn Transaction.can_resume(self, store: Store) -> Bool {
+  claim result == @is_intact(store)
+
+  if @due() < store.now or store.decisions.has(@question.name) { return false }
+  attempt = @attempt else return true
+  @question.demand.can_resume(store.readings, attempt.evidence, store.now)
+}
+
 pub fn Engine.apply(edit self, step: Step) {
+  claim if fails { identical(self, old self) }
+
   match step {
     :at(moment) => @run_until(moment)
     :wait(span) => @run_until(@time_after(span))
@@ -120,6 +164,10 @@ fn Engine.run_until(edit self, moment: Moment) {
 }
 
 fn Engine.finish(edit self, index: Int, evidence: [Reading]) {
+  proved require 0 <= index < @open.size
+    and @open[index].attempt is some(attempt)
+    and attempt.evidence == evidence
+
   question = @open[index].question
   if @store.commit(question, evidence) is some(decision) {
     _ = @open.remove(index)
@@ -127,8 +175,9 @@ fn Engine.finish(edit self, index: Int, evidence: [Reading]) {
     return
   }
 
-  expired = evidence.filter(reading => not question.demand.could_use(reading, @store.now))
-  if expired.is_empty() { panic("only expiry can spoil a set that was picked") }
+  // Only expiry can spoil a set that was picked.
+  expired = question.demand.expired(evidence, @store.now)
+  prove not expired.is_empty()
   @note(:expired(question.name, expired))
   @open[index].attempt = none
   @pick_or_wait(index)

@@ -1,4 +1,4 @@
-import ./samples { question, reading, second }
+import ./samples { new_engine, question, reading, second }
 
 fn sample(sensor: Str) -> Step { :reading(sensor, 1, none) }
 
@@ -7,7 +7,7 @@ fn decide(name: Str, takes: Span = 0s, timeout: Span = 30s) -> Step {
 }
 
 fn after(steps: [Step]) -> Engine {
-  var engine = Engine(Store.new(), [])
+  var engine = new_engine()
   for step in steps { engine.apply(step) }
   engine
 }
@@ -66,6 +66,14 @@ test "cleanup keeps what an open transaction could still use" {
   steps: List<Step> = [sample("battery"), sample("grid"), decide("a"), :wait(4s), :cleanup(0s)]
   expect story(steps + [sample("load")])
     == ["0: a waits", "4: 1 removed, 1 kept", "4: a picks [0, 4]", "4: a commits [0, 4]"]
+}
+
+test "cleanup keeps the set that's being worked on, until it expires" {
+  steps: List<Step> = [sample("battery"), sample("load")]
+  expect story(steps + [decide("a", takes: 10s), :wait(9s), :cleanup(0s), :wait(1s)])
+    == ["0: a picks [0, 0]", "9: 0 removed, 2 kept", "10: a commits [0, 0]"]
+  expect story(steps + [decide("a", takes: 12s), :wait(11s), :cleanup(0s), :wait(1s)])
+    == ["0: a picks [0, 0]", "11: 1 removed, 1 kept", "12: a loses [0]", "12: a waits"]
 }
 
 test "a name is in use while it's open and once it has committed, but not after a timeout" {

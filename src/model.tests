@@ -4,11 +4,10 @@
 import random
 import time
 import server/scenarios { CommandResult, power_loss, run_command }
-import ./engine { Engine }
 import ./main
 import ./report
+import ./samples { new_engine }
 import ./script
-import ./store { Store }
 
 // There are few of each, so that steps often meet.
 const sensors: List<Text> = ["battery", "grid", "load"]
@@ -264,7 +263,7 @@ fn Model.status(self) -> Text {
 }
 
 test "the engine agrees with the model after every step" (seed: u64) {
-  var rng = random.new(seed), engine = Engine(Store.new(), [])
+  var rng = random.new(seed), engine = new_engine()
   var model = Model { tick: ticks[rng.below(ticks.size)] }
   for _ in 0..150 {
     (move, seen) = (model.step(edit rng), engine.events.size)

@@ -1,8 +1,9 @@
 // Small values for the tests. Times are in seconds since 1970.
 import ./demand { Demand, Need }
+import ./engine { Engine }
 import ./policy { Policy }
 import ./readings { Reading, Readings, Value }
-import ./store { Question }
+import ./store { Question, Store }
 
 pub fn second(n: Int) -> Moment { Moment.from_seconds(n) }
 
@@ -25,3 +26,5 @@ pub fn question(name: Str) -> Question {
 
   Question { name, demand, policy: Policy { rules: [], otherwise: "run" } }
 }
+
+pub fn new_engine() -> Engine { Engine.resume(Store.new(), []) else panic("nothing is open") }
