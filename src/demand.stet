@@ -40,6 +40,25 @@ pub spec fn Demand.is_available(self, readings: Readings, set: [Reading], now: M
   @is_compatible(set, now) and every reading in set { readings.holds(reading) }
 }
 
+pub spec fn Demand.has_no_set(self, readings: Readings, now: Moment) -> Bool {
+  every set: List<Reading> { not @is_available(readings, set, now) }
+}
+
+// No compatible set has a newer reading of any sensor, so none has a newer oldest reading.
+pub spec fn Demand.is_unbeaten(self, readings: Readings, set: [Reading], now: Moment) -> Bool {
+  every rival: List<Reading> {
+    if @is_available(readings, rival, now) { is_no_older(set, rival) }
+  }
+}
+
+// Time alone makes no set compatible, since no stored reading is from the future.
+pub proof fn Demand.waiting_adds_no_set(self, readings: Readings, now: Moment, later: Moment) {
+  require readings.has_none_after(now) and now <= later
+  claim every set: List<Reading> {
+    if @is_available(readings, set, later) { @is_available(readings, set, now) }
+  }
+}
+
 // Whether nothing but age is wrong with the set. Only a reading that has expired may be missing.
 pub spec fn Demand.has_only_aged(self, readings: Readings, set: [Reading], now: Moment) -> Bool {
   set.size == @needs.size
@@ -175,4 +194,16 @@ pub proof fn oldest_reading_is_newest(
 ) {
   require demand.is_available(readings, rival, now)
   claim demand.search(readings, now) is some(picked) and oldest_time(rival) <= oldest_time(picked)
+}
+
+// The same, for the term that the engine's claims use.
+pub proof fn unbeaten_set_has_newest_oldest_reading(
+  demand: Demand,
+  readings: Readings,
+  now: Moment,
+  set: List<Reading>,
+  rival: List<Reading>,
+) {
+  require demand.is_unbeaten(readings, set, now) and demand.is_available(readings, rival, now)
+  claim oldest_time(rival) <= oldest_time(set)
 }

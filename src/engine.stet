@@ -38,6 +38,46 @@ pub type Engine {
   pub readonly events: List<Event> = [],  // All that has happened since the engine was made.
 }
   claim are_intact(@open, @store)
+  // A transaction waits only while there's no compatible set. A load doesn't check this, since
+  // that would repeat every waiting transaction's search for each command.
+  claim every pub method {
+    if (old self).waits_rightly() { @waits_rightly() }
+  }
+  // A transaction works on the best set that there was when it picked, and commits that very set.
+  claim every pub method { @has_best_sets_since(old self) }
+
+spec fn Engine.waits_rightly(self) -> Bool {
+  every transaction in @open { transaction.waits_rightly(@store) }
+}
+
+spec fn Transaction.waits_rightly(self, store: Store) -> Bool {
+  @attempt is not none or @question.demand.has_no_set(store.readings, store.now)
+}
+
+// Each set that's being worked on, and that of each new decision, either was being worked on
+// before, or is the best that there is.
+spec fn Engine.has_best_sets_since(self, before: Engine) -> Bool {
+  (every transaction in @open {
+    if transaction.attempt is some(attempt) {
+      before.open.has(transaction)
+        or transaction.question.demand.is_unbeaten(@store.readings, attempt.evidence, @store.now)
+    }
+  })
+    and every name, decision in @store.decisions {
+      before.store.decisions.has(name)
+        or before.is_working_on(decision)
+        or decision.question.demand.is_unbeaten(
+          @store.readings, decision.evidence, decision.committed,
+        )
+    }
+}
+
+spec fn Engine.is_working_on(self, decision: Decision) -> Bool {
+  any transaction in @open {
+    transaction.question == decision.question
+      and transaction.attempt == Attempt { evidence: decision.evidence, ends: decision.committed }
+  }
+}
 
 // Nothing is overdue, each name is free to commit under, and only age can spoil a set that's being
 // worked on. So a cleanup never takes a fresh reading from such a set.
@@ -98,7 +138,21 @@ pub fn Engine.apply(edit self, step: Step) {
   }
 
   // A transaction that takes no time, or has no time to wait, ends in the same step.
+  spec midway = self
+  prove midway.has_best_sets_since(old self)
   @run_until(@store.now)
+  proof best_sets_carry_over(old self, midway, self)
+}
+
+proof fn best_sets_carry_over(first: Engine, second: Engine, third: Engine) {
+  require second.has_best_sets_since(first) and third.has_best_sets_since(second)
+  require identical(third.store.readings, second.store.readings)
+  require third.store.now == second.store.now
+  require every name, decision in second.store.decisions {
+    third.store.decisions.get(name) == decision
+  }
+
+  claim third.has_best_sets_since(first)
 }
 
 fn Engine.time_after(self, span: Span) -> Moment {
@@ -123,10 +177,22 @@ fn Engine.begin(edit self, plan: Plan) {
 }
 
 fn Engine.receive(edit self, reading: Reading) {
+  claim if (old self).waits_rightly() { @waits_rightly() }
+  claim @has_best_sets_since(old self)
+
   if not @store.add(reading) { return }
   @note(:stored(reading))
 
+  spec added = @store
   for index in 0..@open.size {
+    invariant identical(@store, added) and @open.size == old @open.size
+    invariant every i in index..@open.size { @open[i] == (old @open)[i] }
+    invariant if (old self).waits_rightly() {
+      every i in 0..index { @open[i].waits_rightly(@store) }
+    }
+
+    invariant @has_best_sets_since(old self)
+
     // One that's waiting had no compatible set, so any set that it has now includes this reading.
     if @open[index].attempt is not none { continue }
     if @open[index].question.demand.has_set_near(@store.readings, reading, @store.now) {
@@ -137,6 +203,13 @@ fn Engine.receive(edit self, reading: Reading) {
 
 // Starts an attempt, if there's a compatible set.
 fn Engine.pick(edit self, index: Int) -> Bool {
+  claim result == not (old @open)[index].question.demand.has_no_set(@store.readings, @store.now)
+  claim if result {
+    @open[index].attempt is some(attempt)
+      and @open[index].question.demand.is_available(@store.readings, attempt.evidence, @store.now)
+      and @open[index].question.demand.is_unbeaten(@store.readings, attempt.evidence, @store.now)
+  }
+
   edit transaction = @open[index]
   evidence = transaction.question.demand.search(@store.readings, @store.now) else return false
   transaction.attempt = Attempt { evidence, ends: @store.now + transaction.takes }
@@ -150,8 +223,28 @@ fn Engine.pick_or_wait(edit self, index: Int) {
 
 // Stops the clock at each commit and deadline on the way. Ties go in the order of `open`.
 fn Engine.run_until(edit self, moment: Moment) {
+  claim fails == (moment < old @store.now)
+  claim if fails { identical(self, old self) }
+  claim if succeeds {
+    @store.now == moment and every open in @open { moment < open.due() }
+  }
+
+  claim every name, decision in old @store.decisions { @store.decisions.get(name) == decision }
+  claim identical(@store.readings, old @store.readings)
+  claim if (old self).waits_rightly() { @waits_rightly() }
+  claim @has_best_sets_since(old self)
+
   while @open.find_min_by(transaction => transaction.due()) is some(index)
       and @open[index].due() <= moment {
+    invariant if moment < old @store.now { identical(self, old self) } else { @store.now <= moment }
+    invariant every name, decision in old @store.decisions {
+      @store.decisions.get(name) == decision
+    }
+
+    invariant identical(@store.readings, old @store.readings)
+    invariant if (old self).waits_rightly() { @waits_rightly() }
+    invariant @has_best_sets_since(old self)
+
     @store.set_clock(@open[index].due())
     if @open[index].attempt is some(attempt) and attempt.ends <= @store.now {
       @finish(index, attempt.evidence)
