@@ -45,6 +45,22 @@ pub type Engine {
   }
   // A transaction works on the best set that there was when it picked, and commits that very set.
   claim every pub method { @has_best_sets_since(old self) }
+  // A transaction stays open until it commits or reaches its deadline, and never commits after it.
+  claim every pub method {
+    every transaction in (old self).open {
+      @accounts_for(transaction.question, transaction.deadline)
+    }
+  }
+
+spec fn Engine.accounts_for(self, question: Question, deadline: Moment) -> Bool {
+  if @store.decisions.get(question.name) is some(decision) {
+    decision.question == question and decision.committed <= deadline
+  } else if any open in @open { open.question.name == question.name } {
+    any open in @open { open.question == question and open.deadline == deadline }
+  } else {
+    deadline <= @store.now
+  }
+}
 
 spec fn Engine.waits_rightly(self) -> Bool {
   every transaction in @open { transaction.waits_rightly(@store) }
@@ -127,6 +143,13 @@ fn Transaction.can_resume(self, store: Store) -> Bool {
 
 pub fn Engine.apply(edit self, step: Step) {
   claim if fails { identical(self, old self) }
+  claim if succeeds {
+    every open in @open { @store.now < open.due() }
+  }
+
+  claim if succeeds and step is :decide(plan) {
+    @accounts_for(plan.question, old @store.now + plan.timeout)
+  }
 
   match step {
     :at(moment) => @run_until(moment)
@@ -231,6 +254,12 @@ fn Engine.run_until(edit self, moment: Moment) {
 
   claim every name, decision in old @store.decisions { @store.decisions.get(name) == decision }
   claim identical(@store.readings, old @store.readings)
+  claim every question: Question {
+    every deadline: Moment {
+      if (old self).accounts_for(question, deadline) { @accounts_for(question, deadline) }
+    }
+  }
+
   claim if (old self).waits_rightly() { @waits_rightly() }
   claim @has_best_sets_since(old self)
 
@@ -242,6 +271,12 @@ fn Engine.run_until(edit self, moment: Moment) {
     }
 
     invariant identical(@store.readings, old @store.readings)
+    invariant every question: Question {
+      every deadline: Moment {
+        if (old self).accounts_for(question, deadline) { @accounts_for(question, deadline) }
+      }
+    }
+
     invariant if (old self).waits_rightly() { @waits_rightly() }
     invariant @has_best_sets_since(old self)
 
