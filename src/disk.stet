@@ -76,25 +76,15 @@ fn load(folder: Path, manifest: Manifest) -> Engine {
 
 // Returns the manifest that would commit what was written.
 fn write_logs(folder: Path, saved: Manifest, engine: Engine) -> Manifest {
-  var readings = List<Reading>(), decisions = List<Decision>(), has_removals = false
-  for event in engine.events {
-    match event.happening {
-      :stored(reading) => readings.push(reading)
-      :committed(decision) => decisions.push(decision)
-      :cleaned(removed, _) => if removed > 0 { has_removals = true }
-      :waiting(_) | :picked(_, _) | :expired(_, _) | :timed_out(_) => {}
-    }
-  }
-
+  changes = engine.changes()
   var next = Manifest { ..saved, now: engine.store.now, open: engine.open }
-  if has_removals {
+  if changes.replaces_readings {
     next.generation += 1
     next.readings = Extent {}
-    readings = engine.store.readings.all()
   }
 
-  next.readings = append_batch(folder, next.readings_name(), next.readings, readings)
-  next.decisions = append_batch(folder, decisions_name, next.decisions, decisions)
+  next.readings = append_batch(folder, next.readings_name(), next.readings, changes.readings)
+  next.decisions = append_batch(folder, decisions_name, next.decisions, changes.decisions)
   next
 }
 

@@ -32,12 +32,22 @@ pub type Happening =
 
 pub data Event { at: Moment, happening: Happening }
 
+// What has to be saved. The readings are added to the saved ones, unless they replace them.
+pub data Changes { readings: List<Reading>, replaces_readings: Bool, decisions: List<Decision> }
+
 pub type Engine {
   pub readonly store: Store,
   pub readonly open: List<Transaction>,   // In the order in which they began.
   pub readonly events: List<Event> = [],  // All that has happened since the engine was made.
+  pub readonly loaded: ProofOnly<Store>,  // The store before those events.
 }
   claim are_intact(@open, @store)
+  // The events tell how the store has changed, which matters because they decide what's saved.
+  claim @store.decisions.values() == @loaded.decisions.values() + decisions_in(@events)
+  claim has_removals(@events) or every reading: Reading {
+    @store.readings.holds(reading)
+      == (@loaded.readings.holds(reading) or readings_in(@events).has(reading))
+  }
   // A transaction waits only while there's no compatible set. A load doesn't check this, since
   // that would repeat every waiting transaction's search for each command.
   claim every pub method {
@@ -51,6 +61,18 @@ pub type Engine {
       @accounts_for(transaction.question, transaction.deadline)
     }
   }
+
+spec fn readings_in(events: [Event]) -> [Reading] {
+  events.flat_map(event => if event.happening is :stored(reading) { [reading] } else { [] })
+}
+
+spec fn decisions_in(events: [Event]) -> [Decision] {
+  events.flat_map(event => if event.happening is :committed(decision) { [decision] } else { [] })
+}
+
+spec fn has_removals(events: [Event]) -> Bool {
+  any event in events { event.happening is :cleaned(removed, _) and removed > 0 }
+}
 
 spec fn Engine.accounts_for(self, question: Question, deadline: Moment) -> Bool {
   if @store.decisions.get(question.name) is some(decision) {
@@ -116,7 +138,10 @@ spec fn Transaction.is_intact(self, store: Store) -> Bool {
 pub fn Engine.resume(take store: Store, take open: List<Transaction>) -> Engine? {
   claim (result is not none) == are_intact(old open, old store)
   claim if result is some(engine) {
-    identical(engine.store, old store) and engine.open == old open and engine.events.is_empty()
+    identical(engine.store, old store)
+      and identical(engine.loaded, old store)
+      and engine.open == old open
+      and engine.events.is_empty()
   }
 
   var names = Set<Text>()
@@ -130,7 +155,7 @@ pub fn Engine.resume(take store: Store, take open: List<Transaction>) -> Engine?
     names.add(transaction.question.name)
   }
 
-  Engine { store, open }
+  Engine { loaded: proof_only(store), store, open }
 }
 
 fn Transaction.can_resume(self, store: Store) -> Bool {
@@ -168,14 +193,33 @@ pub fn Engine.apply(edit self, step: Step) {
 }
 
 proof fn best_sets_carry_over(first: Engine, second: Engine, third: Engine) {
-  require second.has_best_sets_since(first) and third.has_best_sets_since(second)
-  require identical(third.store.readings, second.store.readings)
-  require third.store.now == second.store.now
-  require every name, decision in second.store.decisions {
-    third.store.decisions.get(name) == decision
+  require second.has_best_sets_since(first) and third.follows(second)
+  claim third.has_best_sets_since(first)
+}
+
+pub fn Engine.changes(self) -> Changes {
+  claim @loaded.decisions.values() + result.decisions == @store.decisions.values()
+  claim every reading: Reading {
+    @store.readings.holds(reading)
+      == (result.readings.has(reading)
+        or (@loaded.readings.holds(reading) and not result.replaces_readings))
   }
 
-  claim third.has_best_sets_since(first)
+  var readings = List<Reading>(), decisions = List<Decision>(), replaces_readings = false
+  for at, event in @events {
+    invariant readings == readings_in(@events[..at]) and decisions == decisions_in(@events[..at])
+    invariant replaces_readings == has_removals(@events[..at])
+
+    match event.happening {
+      :stored(reading) => readings.push(reading)
+      :committed(decision) => decisions.push(decision)
+      :cleaned(removed, _) => if removed > 0 { replaces_readings = true }
+      :waiting(_) | :picked(_, _) | :expired(_, _) | :timed_out(_) => {}
+    }
+  }
+
+  if replaces_readings { readings = @store.readings.all() }
+  Changes { readings, replaces_readings, decisions }
 }
 
 fn Engine.time_after(self, span: Span) -> Moment {
@@ -184,8 +228,9 @@ fn Engine.time_after(self, span: Span) -> Moment {
   moment
 }
 
-fn Engine.note(edit self, take happening: Happening) {
-  @events.push(Event { at: @store.now, happening })
+// This isn't a method, since the engine's claims don't hold between a change and its event.
+fn note(edit events: List<Event>, at: Moment, take happening: Happening) {
+  events.push(Event { at, happening })
 }
 
 fn Engine.begin(edit self, plan: Plan) {
@@ -204,7 +249,7 @@ fn Engine.receive(edit self, reading: Reading) {
   claim @has_best_sets_since(old self)
 
   if not @store.add(reading) { return }
-  @note(:stored(reading))
+  note(edit @events, @store.now, :stored(reading))
 
   spec added = @store
   for index in 0..@open.size {
@@ -236,12 +281,28 @@ fn Engine.pick(edit self, index: Int) -> Bool {
   edit transaction = @open[index]
   evidence = transaction.question.demand.search(@store.readings, @store.now) else return false
   transaction.attempt = Attempt { evidence, ends: @store.now + transaction.takes }
-  @note(:picked(@open[index].question.name, evidence))
+  note(edit @events, @store.now, :picked(@open[index].question.name, evidence))
   true
 }
 
 fn Engine.pick_or_wait(edit self, index: Int) {
-  if not @pick(index) { @note(:waiting(@open[index].question.name)) }
+  if not @pick(index) {
+    note(edit @events, @store.now, :waiting(@open[index].question.name))
+  }
+}
+
+// What holds between two states if only time has passed, with its commits and timeouts.
+spec fn Engine.follows(self, before: Engine) -> Bool {
+  identical(@store.readings, before.store.readings)
+    and before.store.now <= @store.now
+    and (every name, decision in before.store.decisions { @store.decisions.get(name) == decision })
+    and (if before.waits_rightly() { @waits_rightly() })
+    and @has_best_sets_since(before)
+    and every question: Question {
+      every deadline: Moment {
+        if before.accounts_for(question, deadline) { @accounts_for(question, deadline) }
+      }
+    }
 }
 
 // Stops the clock at each commit and deadline on the way. Ties go in the order of `open`.
@@ -252,74 +313,82 @@ fn Engine.run_until(edit self, moment: Moment) {
     @store.now == moment and every open in @open { moment < open.due() }
   }
 
-  claim every name, decision in old @store.decisions { @store.decisions.get(name) == decision }
-  claim identical(@store.readings, old @store.readings)
-  claim every question: Question {
-    every deadline: Moment {
-      if (old self).accounts_for(question, deadline) { @accounts_for(question, deadline) }
-    }
-  }
-
-  claim if (old self).waits_rightly() { @waits_rightly() }
-  claim @has_best_sets_since(old self)
+  claim @follows(old self)
 
   while @open.find_min_by(transaction => transaction.due()) is some(index)
       and @open[index].due() <= moment {
     invariant if moment < old @store.now { identical(self, old self) } else { @store.now <= moment }
-    invariant every name, decision in old @store.decisions {
-      @store.decisions.get(name) == decision
-    }
+    invariant @follows(old self)
 
-    invariant identical(@store.readings, old @store.readings)
-    invariant every question: Question {
-      every deadline: Moment {
-        if (old self).accounts_for(question, deadline) { @accounts_for(question, deadline) }
-      }
-    }
+    spec previous = self
+    @set_clock(@open[index].due())
+    proof follows_in_turn(old self, previous, self)
 
-    invariant if (old self).waits_rightly() { @waits_rightly() }
-    invariant @has_best_sets_since(old self)
-
-    @store.set_clock(@open[index].due())
+    spec stopped = self
     if @open[index].attempt is some(attempt) and attempt.ends <= @store.now {
       @finish(index, attempt.evidence)
     } else {
-      @note(:timed_out(@open.remove(index).question.name))
+      @time_out(index)
     }
+
+    proof follows_in_turn(old self, stopped, self)
   }
 
+  spec settled = self
+  @set_clock(moment)
+  proof follows_in_turn(old self, settled, self)
+}
+
+proof fn follows_in_turn(first: Engine, second: Engine, third: Engine) {
+  require second.follows(first) and third.follows(second)
+  claim third.follows(first)
+
+  best_sets_carry_over(first, second, third)
+}
+
+fn Engine.set_clock(edit self, moment: Moment) {
+  proved require every open in @open { moment <= open.due() }
+  claim @follows(old self)
+
   @store.set_clock(moment)
+}
+
+fn Engine.time_out(edit self, index: Int) {
+  proved require 0 <= index < @open.size and @open[index].deadline == @store.now
+  claim @follows(old self)
+
+  note(edit @events, @store.now, :timed_out(@open.remove(index).question.name))
 }
 
 fn Engine.finish(edit self, index: Int, evidence: [Reading]) {
   proved require 0 <= index < @open.size
     and @open[index].attempt is some(attempt)
     and attempt.evidence == evidence
+    and attempt.ends == @store.now
+  claim @follows(old self)
 
   question = @open[index].question
   if @store.commit(question, evidence) is some(decision) {
     _ = @open.remove(index)
-    @note(:committed(decision))
+    note(edit @events, @store.now, :committed(decision))
     return
   }
 
   // Only expiry can spoil a set that was picked.
   expired = question.demand.expired(evidence, @store.now)
   prove not expired.is_empty()
-  @note(:expired(question.name, expired))
+  note(edit @events, @store.now, :expired(question.name, expired))
   @open[index].attempt = none
   @pick_or_wait(index)
 }
 
 fn Engine.clean_up(edit self, max_age: Span) {
-  before = @store.readings.count()
   now = @store.now
-  @store.clean_up(
+  removed = @store.clean_up(
     max_age,
     reading => @open.any(open => open.question.demand.could_use(reading, now)),
   )
-  kept = @store.readings.count()
-  @note(:cleaned(before - kept, kept))
+  note(edit @events, @store.now, :cleaned(removed, @store.readings.count()))
 }
 
 fn Transaction.due(self) -> Moment {

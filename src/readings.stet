@@ -60,6 +60,11 @@ fn History.filter(self, sensor: Str, keeps: fn(Reading) -> Bool) -> History {
     }
   }
 
+  claim result.versions.size <= @versions.size
+  claim if result.versions.size == @versions.size {
+    result.versions.entries() == @versions.entries()
+  }
+
   var versions = copy @versions
   versions.retain((taken, value) => keeps(Reading { sensor, taken, value }))
   History { versions }
@@ -116,21 +121,33 @@ pub fn Readings.has(self, reading: Reading) -> Bool {
   @newest(reading.sensor, reading.taken) == reading
 }
 
-pub fn Readings.retain(edit self, keeps: fn(Reading) -> Bool) {
+// Returns how many were removed.
+pub fn Readings.retain(edit self, keeps: fn(Reading) -> Bool) -> Size {
   claim every other: Reading { @holds(other) == ((old self).holds(other) and keeps(other)) }
+  claim if result == 0 {
+    every other: Reading { @holds(other) == (old self).holds(other) }
+  }
 
-  var kept = Map<Text, History>()
+  var kept = Map<Text, History>(), removed: Size = 0
   for sensor, history in @histories {
     invariant every other: Reading {
       Readings { histories: kept }.holds(other)
         == (@holds(other) and keeps(other) and not _rest.has(other.sensor))
     }
 
+    invariant if removed == 0 {
+      every other: Reading {
+        if @holds(other) and not _rest.has(other.sensor) { keeps(other) }
+      }
+    }
+
     remaining = history.filter(sensor, keeps)
+    removed += history.versions.size - remaining.versions.size
     if not remaining.versions.is_empty() { kept[sensor] = remaining }
   }
 
   @histories = kept
+  removed
 }
 
 pub fn Readings.count(self) -> Int { @histories.map((_, history) => history.versions.size).sum() }
@@ -140,9 +157,17 @@ pub fn Readings.sensors(self) -> List<Text> { @histories.keys().sorted() }
 
 // Oldest first.
 pub fn Readings.of_sensor(self, sensor: Str) -> List<Reading> {
+  claim every reading: Reading {
+    result.has(reading) == (@holds(reading) and reading.sensor == sensor)
+  }
+
   history = @histories.get(sensor) else return []
   history.versions.iter().map((taken, value) => Reading { sensor, taken, value })
 }
 
 // In order of sensor, and then of time.
-pub fn Readings.all(self) -> List<Reading> { @sensors().flat_map(sensor => @of_sensor(sensor)) }
+pub fn Readings.all(self) -> List<Reading> {
+  claim every reading: Reading { result.has(reading) == @holds(reading) }
+
+  @sensors().flat_map(sensor => @of_sensor(sensor))
+}

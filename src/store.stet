@@ -138,6 +138,7 @@ pub fn Store.commit(edit self, question: Question, evidence: [Reading]) -> Decis
       and not (old @decisions).has(question.name))
   claim if result is some(decision) {
     @decisions.get(question.name) == decision
+      and @decisions.values() == (old @decisions).values() + [decision]
       and decision.question == question
       and decision.evidence == evidence
       and decision.committed == old @now
@@ -174,12 +175,17 @@ fn Store.cited_readings(self) -> Set<Reading> {
   cited
 }
 
-// Removes the readings that are older than `max_age`, unless they're cited or in use.
-pub fn Store.clean_up(edit self, max_age: Span, is_in_use: fn(Reading) -> Bool) {
+// Removes the readings that are older than `max_age`, unless they're cited or in use, and returns
+// how many.
+pub fn Store.clean_up(edit self, max_age: Span, is_in_use: fn(Reading) -> Bool) -> Size {
   claim every reading: Reading {
     @readings.holds(reading)
       == ((old self).readings.holds(reading)
         and (@now - reading.taken <= max_age or @cites(reading) or is_in_use(reading)))
+  }
+
+  claim if result == 0 {
+    every reading: Reading { @readings.holds(reading) == (old @readings).holds(reading) }
   }
 
   cited = @cited_readings()

@@ -42,7 +42,7 @@ test "cleanup keeps what is recent, cited or in use, and nothing else" {
 
   store.set_clock(second(1000))
   for taken in [939, 940] { _ = store.add(reading("load", taken)) }
-  store.clean_up(60s, one => one == reading("load", 2))
+  expect store.clean_up(60s, one => one == reading("load", 2)) == 4
 
   expect store.readings.sensors() == ["battery", "load"] and store.readings.count() == 4
   expect store.readings.of_sensor("battery") == [evidence[0]]
