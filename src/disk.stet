@@ -35,6 +35,18 @@ fn Manifest.readings_name(self) -> Text { "{readings_prefix}{@generation}" }
 // Saves what `work` does to the engine, unless it fails, and returns the events once they're
 // durable.
 pub fn change<E>(folder: Path, work: fn(edit Engine) fails E) -> List<Event> {
+  // Apart from a new store's first one, a manifest is only saved after the logs that it describes.
+  claim before write_manifest(_, manifest) {
+    (last write_logs returned logged and manifest == logged)
+      or (last read_manifest returned none and manifest == Manifest {})
+  }
+
+  // Neither the events nor the removal of an old log come before that manifest is saved.
+  claim if succeeds { is_committed() }
+  claim before remove_old_logs(_, manifest) {
+    is_committed() and last write_logs returned logged and manifest == logged
+  }
+
   io.make_folders(folder)
   _lock = io.lock("{folder}/")
   saved = read_manifest(folder)
@@ -50,6 +62,12 @@ pub fn change<E>(folder: Path, work: fn(edit Engine) fails E) -> List<Event> {
   // The work is committed, so this mustn't make the run fail. The next run tries again.
   remove_old_logs(folder, manifest) catch e { Log.line("fresh: couldn't remove an old log: {e}") }
   engine.events
+}
+
+spec fn is_committed() -> Bool {
+  last write_logs returned logged
+    and last write_manifest(_, written) returned _
+    and written == logged
 }
 
 // Sees the store between runs.
@@ -76,6 +94,10 @@ fn load(folder: Path, manifest: Manifest) -> Engine {
 
 // Returns the manifest that would commit what was written.
 fn write_logs(folder: Path, saved: Manifest, engine: Engine) -> Manifest {
+  claim if succeeds {
+    result.now == engine.store.now and result.open == engine.open
+  }
+
   changes = engine.changes()
   var next = Manifest { ..saved, now: engine.store.now, open: engine.open }
   if changes.replaces_readings {
@@ -133,6 +155,8 @@ fn read_manifest(folder: Path) -> Manifest? {
 }
 
 fn write_manifest(folder: Path, manifest: Manifest) {
+  claim if succeeds { io.save(durable: true) returned _ }
+
   contents = bytes.encode(manifest)
   io.save("{folder}/{manifest_name}", concat([crc.crc32c(0, contents).le_bytes(), contents]))
 }

@@ -18,6 +18,9 @@ Command is cli.Cli
 type NoSuchDecision { name: Text }
 type LostOutput { cause: io.Error }
 
+// Only `disk.change` writes, so a new command can't get around its order.
+claim never uses files except [files.read, io.lock, io.sync, disk.change]
+
 fn perform(command: Command) {
   match command {
     :run(store, file) => run(store.path(), file)
@@ -28,6 +31,11 @@ fn perform(command: Command) {
 }
 
 fn run(folder: Path, file: cli.File?) {
+  // A script is one change, and nothing is printed until it's saved.
+  claim disk.change.calls.size <= 1
+  claim before io.write_stdout(_) { disk.change returned _ }
+  claim never uses Stdout except [io.write_stdout]
+
   text = io.reader_or_stdin(file?.path()).read_all()
   events = disk.change(folder, (edit engine) => script.each_step(text, step => engine.apply(step)))
   print_each(events, event => report.event_line(event) else "")
