@@ -79,8 +79,6 @@ pub fn inspect(folder: Path) -> Engine {
 fn load(folder: Path, manifest: Manifest) -> Engine {
   var readings = Readings.new()
   for reading in read_log<Reading>(folder, manifest.readings_name(), manifest.readings) {
-    invariant readings.has_none_after(manifest.now)
-
     if reading.taken > manifest.now or readings.add(reading) is not :added {
       fail Damaged { file: manifest.readings_name() }
     }

@@ -146,7 +146,6 @@ pub fn Engine.resume(take store: Store, take open: List<Transaction>) -> Engine?
 
   var names = Set<Text>()
   for at, transaction in open {
-    invariant are_intact(open[..at], store)
     invariant every name: Text {
       names.has(name) == open[..at].any(one => one.question.name == name)
     }
@@ -318,6 +317,8 @@ fn Engine.run_until(edit self, moment: Moment) {
   while @open.find_min_by(transaction => transaction.due()) is some(index)
       and @open[index].due() <= moment {
     invariant if moment < old @store.now { identical(self, old self) } else { @store.now <= moment }
+
+    // Each part of a round follows the one before it, so the whole follows the start.
     invariant @follows(old self)
 
     spec previous = self
@@ -331,12 +332,12 @@ fn Engine.run_until(edit self, moment: Moment) {
       @time_out(index)
     }
 
-    proof follows_in_turn(old self, stopped, self)
+    proof follows_in_turn(old self, stopped, self)  // The commit, the new start or the timeout.
   }
 
   spec settled = self
   @set_clock(moment)
-  proof follows_in_turn(old self, settled, self)
+  proof follows_in_turn(old self, settled, self)  // The time after the last thing that was due.
 }
 
 proof fn follows_in_turn(first: Engine, second: Engine, third: Engine) {

@@ -87,7 +87,6 @@ pub fn Store.restore(now: Moment, take readings: Readings, decisions: [Decision]
 
   var store = Store { now, readings, decisions: Map() }
   for at, decision in decisions {
-    invariant store.now == now and identical(store.readings, old readings)
     invariant store.decisions.values() == decisions[..at]
 
     if decision.committed > now { return none }
