@@ -96,6 +96,10 @@ test "two commands at once act as if one ran after the other" (
   with_store(() => check_concurrent(first.arguments, second.arguments, reads: reads))
 }
 
+test "a cleanup can't take a log from a command that's about to read it" with scenarios {
+  with_store(() => check_concurrent("decisions home", "run home compact", reads: reads))
+}
+
 test "two runs can make the same store at once" with scenarios {
   with_scripts(() => check_concurrent("run home earlier", "run home solar", reads: reads))
 }

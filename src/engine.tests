@@ -90,4 +90,9 @@ test "a name is in use while it's open and once it has committed, but not after 
 test "the clock and deadlines stay within the year 9999" {
   expect after([:wait(24h * 365 * 9000)]) fails Refusal.time_out_of_range
   expect after([decide("a", timeout: 24h * 365 * 30_000)]) fails Refusal.time_out_of_range
+
+  last = Moment.from_seconds(253_402_300_800) - 1us
+  expect after([:at(last - 1us), decide("a", timeout: 1us), :wait(1us)]).store.now == last
+  expect after([:at(last), :wait(1us)]) fails Refusal.time_out_of_range
+  expect after([:at(last), decide("a", timeout: 1us)]) fails Refusal.time_out_of_range
 }

@@ -134,6 +134,22 @@ test "a cleanup that removes nothing doesn't undo an earlier one in the same scr
   })
 }
 
+test "many cleanups leave one log of readings, and remove nobody else's file" with scenarios {
+  with_tool(() => {
+    _ = run_script("")
+    write_file("home/readings-2027.csv", "mine")
+    for _ in 0..12 {
+      _ = run_script("reading grid 1\nwait 1s\nreading load 1\ncleanup 0s")
+    }
+
+    for n in 0..=12 {
+      expect (read_file_bytes("home/readings-{n}") is not none) == (n == 12)
+    }
+
+    expect read_file_bytes("home/readings-2027.csv") == "mine".bytes
+  })
+}
+
 const outage_evidence = """
   outage: run-generator, committed 2027-01-07T18:00:27Z
     battery 28 taken 2027-01-07T18:00:00Z, 27s old, limit 300s

@@ -48,6 +48,17 @@ test "a decide block" {
   expect mistake("decide a\nneed grid within 1s\ntimeout 0s\notherwise rest\nend") == "no mistake"
 }
 
+test "`apart` and `takes` are 0s if they're left out" {
+  expect steps("decide a\nneed grid within 1s\ntimeout 5s\notherwise rest\nend") is [:decide(plan)]
+    and plan.question.demand.max_apart == 0s
+    and plan.takes == 0s
+}
+
+test "what's finer than a microsecond is dropped from a time or a duration" {
+  expected: List<Step> = [:at(second(1)), :wait(1us)]
+  expect steps("at 1970-01-01T00:00:01.0000009Z\nwait 1999ns") == expected
+}
+
 test "a mistake in a step" {
   expect mistake("\nsleep 5s") == "2: expected at, wait, reading, decide or cleanup"
   expect mistake("wait 5 s") == "1: expected `wait DURATION`"
