@@ -383,7 +383,21 @@ fn Engine.finish(edit self, index: Int, evidence: [Reading]) {
   @pick_or_wait(index)
 }
 
+spec fn Engine.may_need(self, reading: Reading) -> Bool {
+  any transaction in @open {
+    any need in transaction.question.demand.needs {
+      need.sensor == reading.sensor and @store.now - reading.taken <= need.max_age
+    }
+  }
+}
+
 fn Engine.clean_up(edit self, max_age: Span) {
+  claim every reading: Reading {
+    @store.readings.holds(reading)
+      == ((old @store).readings.holds(reading)
+        and (@store.now - reading.taken <= max_age or @store.cites(reading) or @may_need(reading)))
+  }
+
   now = @store.now
   removed = @store.clean_up(
     max_age,

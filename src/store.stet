@@ -162,7 +162,7 @@ fn Store.commit_at(edit self, at: Moment, question: Question, evidence: [Reading
   decision
 }
 
-spec fn Store.cites(self, reading: Reading) -> Bool {
+pub spec fn Store.cites(self, reading: Reading) -> Bool {
   any _, decision in @decisions { decision.evidence.has(reading) }
 }
 
