@@ -20,7 +20,8 @@
 
 ## Other rules
 - A new store's clock is at the start of 1970. It never goes back, and neither it nor a deadline
-  can pass the year 9999. Times count in microseconds, and are printed in UTC.
+  can pass the year 9999. Times count in microseconds, and are printed in UTC. Anything finer in a
+  time or a duration is dropped.
 - Both limits are inclusive: a reading that's exactly as old as allowed is fresh.
 - A set is the best one when it's picked. Newer readings that arrive during the work don't replace
   it, unless it expires.
@@ -28,7 +29,7 @@
   transactions began. So a reading that arrives at a deadline is too late, though work that ends at
   the deadline commits.
 - A waiting transaction picks as soon as one reading completes a set, even if the next line has
-  another for the same instant.
+  another for the same instant. All that it wakes pick before any of them commits.
 - A `decide` can't take longer than its timeout, need a sensor twice, or test a sensor before its
   `need` line.
 - A name can't be used while it's open or once it has committed. A timeout is printed but not
@@ -38,8 +39,10 @@
 - A value has up to 6 decimal places and is within about 9.2e12 of 0. It's never rounded.
 - A name is one word, with no `#` and no control characters.
 - Cleanup keeps a reading that's fresh enough for an open transaction. It doesn't keep a sensor's
-  last reading for its own sake. Decisions are kept forever.
+  last reading for its own sake, or an expired one that a transaction is still working on, since
+  that set can't commit. Decisions are kept forever.
 - `run` makes a missing folder, even if its script then fails. An empty folder is an empty store.
-- A damaged store is refused by every command, and isn't repaired.
+- A damaged store is refused by every command, and isn't repaired. One whose checksums are right is
+  damaged too if it fails a check that README.md lists.
 - If an old log can't be removed after a cleanup, the run warns and succeeds, and the next one
   removes it.
