@@ -150,6 +150,15 @@ test "many cleanups leave one log of readings, and remove nobody else's file" wi
   })
 }
 
+test "a run doesn't remove a script that's kept in the store's folder" with scenarios {
+  with_tool(() => {
+    _ = run_script("")
+    write_file("home/readings-20270107", "reading grid 0")
+    expect run_command("run home home/readings-20270107") == CommandResult {}
+    expect read_file_bytes("home/readings-20270107") == "reading grid 0".bytes
+  })
+}
+
 const outage_evidence = """
   outage: run-generator, committed 2027-01-07T18:00:27Z
     battery 28 taken 2027-01-07T18:00:00Z, 27s old, limit 300s
