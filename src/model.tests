@@ -3,7 +3,7 @@
 // every set of readings.
 import random
 import time
-import server/scenarios { CommandResult, power_loss, run_command }
+import server/scenarios { CommandResult, power_loss, read_file, run_command, write_file }
 import ./main
 import ./report
 import ./samples { new_engine }
@@ -327,6 +327,34 @@ test "each run leaves in the files what the model has, and one with a mistake le
       if rng.below(3) == 0 { power_loss() }
       expect saved_contents() == model.contents()
     }
+  })
+}
+
+const own_files: List<Text> = ["manifest", "decisions", "readings-0", "readings-1"]
+
+// A name that's like one of the store's own.
+fn similar_name(edit rng: random.Rng) -> Text {
+  stem = ["manifest", "decisions", "readings"][rng.below(3)]
+  number = ["", "{rng.below(6)}", "0{rng.below(6)}", "{rng.below(100_000_000)}"][rng.below(4)]
+  "{stem}{["-", "-", "."][rng.below(3)]}{number}{["", "", ".txt"][rng.below(3)]}"
+}
+
+test "runs leave alone every file in the folder but the store's own four" (seed: u64)
+    with scenarios {
+  var rng = random.new(seed), model = Model { tick: 1s }, others = Set<Text>()
+  scenarios.run(main.main, autostart: false, () => {
+    for _ in 0..8 {
+      run_valid_script(edit model, edit rng)
+      for name in others { expect read_file("home/{name}") == "my {name}" }
+
+      for name in List.filled_by(8, _ => similar_name(edit rng)) {
+        if own_files.has(name) { continue }
+        write_file("home/{name}", "my {name}")
+        others.add(name)
+      }
+    }
+
+    expect saved_contents() == model.contents()
   })
 }
 
