@@ -42,6 +42,10 @@
   last reading for its own sake, or an expired one that a transaction is still working on, since
   that set can't commit. Decisions are kept forever.
 - `run` makes a missing folder, even if its script then fails. An empty folder is an empty store.
+- The store's files are `manifest`, `decisions`, `readings-0` and `readings-1`, and any other file in
+  its folder is left alone. A store whose log already has a higher number uses that number's pair
+  instead, such as 6 and 7. A folder with no manifest is taken for a damaged store if it has
+  `decisions`, or `readings-` and any number.
 - A damaged store is refused by every command, and isn't repaired. One whose checksums are right is
   damaged too if it fails a check that README.md lists.
 - If an old log can't be removed after a cleanup, the run warns and succeeds, and the next one

@@ -66,6 +66,20 @@ test "whatever fails in a cleanup, the next run leaves only one log of readings"
   })
 }
 
+test "whatever fails, a second cleanup can use the name of the log that the first one replaced"
+    with scenarios {
+  with_store(() => {
+    simulate(() => {
+      _ = run_command("run home compact")
+      _ = run_command("run home", input: "reading solar 5\nwait 1m\ncleanup 0s")
+    })
+
+    power_loss()
+    expect run_command("decisions home").stdout.starts_with("first: run")
+    expect run_command("readings home grid").stdout == "grid 0 taken 2027-01-07T18:00:00Z\n"
+  })
+}
+
 test "whatever fails, a new store keeps a decision that was printed, and stays usable"
     with scenarios {
   with_scripts(() => {

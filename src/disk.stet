@@ -5,7 +5,8 @@
 //     manifest     the clock, the open transactions, and how much of each log is committed
 //
 // A run adds to the logs and then replaces the manifest, which commits all of its work at once. If
-// a cleanup has removed readings, the rest go in a new log with the next N.
+// a cleanup has removed readings, the rest go in a new log. N takes turns at being 0 and 1, so that
+// every other name in the folder is safe for the user's own files.
 import bytes { Anywhere, Bytes }
 import crc
 import io
@@ -32,6 +33,9 @@ const readings_prefix = "readings-"
 
 fn Manifest.readings_name(self) -> Text { "{readings_prefix}{@generation}" }
 
+// A store that an earlier version made may have any N, and then takes turns within that pair.
+fn Manifest.other_generation(self) -> Size { @generation ^ 1 }
+
 // Saves what `work` does to the engine, unless it fails, and returns the events once they're
 // durable.
 pub fn change<E>(folder: Path, work: fn(edit Engine) fails E) -> List<Event> {
@@ -43,7 +47,7 @@ pub fn change<E>(folder: Path, work: fn(edit Engine) fails E) -> List<Event> {
 
   // Neither the events nor the removal of an old log come before that manifest is saved.
   claim if succeeds { is_committed() }
-  claim before remove_old_logs(_, manifest) {
+  claim before remove_old_log(_, manifest) {
     is_committed() and last write_logs returned logged and manifest == logged
   }
 
@@ -60,7 +64,7 @@ pub fn change<E>(folder: Path, work: fn(edit Engine) fails E) -> List<Event> {
   write_manifest(folder, manifest)
 
   // The work is committed, so this mustn't make the run fail. The next run tries again.
-  remove_old_logs(folder, manifest) catch e { Log.line("fresh: couldn't remove an old log: {e}") }
+  remove_old_log(folder, manifest) catch e { Log.line("fresh: couldn't remove an old log: {e}") }
   engine.events
 }
 
@@ -99,7 +103,7 @@ fn write_logs(folder: Path, saved: Manifest, engine: Engine) -> Manifest {
   changes = engine.changes()
   var next = Manifest { ..saved, now: engine.store.now, open: engine.open }
   if changes.replaces_readings {
-    next.generation += 1
+    next.generation = saved.other_generation()
     next.readings = Extent {}
   }
 
@@ -108,10 +112,9 @@ fn write_logs(folder: Path, saved: Manifest, engine: Engine) -> Manifest {
   next
 }
 
-fn remove_old_logs(folder: Path, manifest: Manifest) {
-  for name in io.list_names(folder) {
-    if is_readings_log(name) and name != manifest.readings_name() { io.remove("{folder}/{name}") }
-  }
+fn remove_old_log(folder: Path, manifest: Manifest) {
+  old_log: Path = "{folder}/{readings_prefix}{manifest.other_generation()}"
+  if io.exists(old_log) { io.remove(old_log) }
 }
 
 fn read_log<T: Bytes<Anywhere> + Owned>(folder: Path, name: Str, committed: Extent) -> List<T> {

@@ -46,3 +46,13 @@ test "a saved transaction that's overdue, is there twice or has lost a reading i
 
   expect inspect("home") fails Damaged { file: "manifest" }
 }
+
+test "a store whose log has a higher number is still read, and cleaned up" {
+  io.make_folders("home")
+  readings = append_batch("home", "readings-7", Extent {}, evidence)
+  write_manifest("home", Manifest { now: second(100), generation: 7, readings })
+
+  _ = change("home", (edit engine) => engine.apply(:cleanup(0s)))
+  expect inspect("home").store.readings.all() == [evidence[1]]
+  expect io.list_names("home") == ["manifest", "readings-6"]
+}

@@ -143,7 +143,7 @@ test "many cleanups leave one log of readings, and remove nobody else's file" wi
     }
 
     for n in 0..=12 {
-      expect (read_file_bytes("home/readings-{n}") is not none) == (n == 12)
+      expect (read_file_bytes("home/readings-{n}") is not none) == (n == 0)
     }
 
     expect read_file_bytes("home/readings-2027.csv") == "mine".bytes
