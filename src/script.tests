@@ -86,6 +86,14 @@ test "a mistake in a block" {
   expect with_edit(each("and", "run"), "") == "7: expected `if SENSOR < VALUE and ... then ACTION`"
 }
 
+test "a name with a # in it is refused, and isn't cut short" {
+  expect with_edit("then run", "then run-generator#2") == "7: a comment needs a space before its #"
+}
+
+test "a comment that ends in a lone CR doesn't hide the lines after it" {
+  expect mistake("# Dusk\rreading grid 0\r") == "1: a line has to end in LF or CR LF, and not in CR"
+}
+
 test "a block that's refused is reported at its first line" {
   expect each_step("\n{block}", _ => fail Refusal.name_in_use("evening")) fails Mistake {
     line: 2,
