@@ -94,6 +94,42 @@ test "a comment that ends in a lone CR doesn't hide the lines after it" {
   expect mistake("# Dusk\rreading grid 0\r") == "1: a line has to end in LF or CR LF, and not in CR"
 }
 
+test "an action is read just as it's written, or is refused" {
+  mark = u8(each(0..128))
+  if mark.is_space() { return }  // That would make two words.
+
+  action = "run{Char(mark)}{each("", "2")}"
+  script = block.replace("otherwise rest", "otherwise {action}")
+  if mark is '!'..='~' and mark != '#' {
+    expect steps(script) is [:decide(plan)] and plan.question.policy.otherwise == action
+  } else {
+    expect mistake(script).starts_with("8: ")
+  }
+}
+
+table Ending | characters: Str {
+  lf         | "\n"
+  cr_lf      | "\r\n"
+  cr         | "\r"
+}
+
+test "however its lines end, each step of a script is read, or the script is refused" (
+  lines: List<(Bool, Bool, Ending)>,
+) {
+  var script = "", count = 0
+  for (has_step, has_comment, ending) in lines {
+    if has_step { count += 1 }
+    script += "{if has_step { "wait 1s" } else { "" }}{if has_comment { " # Dusk" } else { "" }}"
+    script += ending.characters
+  }
+
+  if mistake(script) == "no mistake" {
+    expect steps(script).size == count
+  } else {
+    expect lines.any(line => line.2 is :cr)
+  }
+}
+
 test "a block that's refused is reported at its first line" {
   expect each_step("\n{block}", _ => fail Refusal.name_in_use("evening")) fails Mistake {
     line: 2,
