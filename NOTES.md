@@ -37,7 +37,8 @@
 - A reading can't be taken after the clock's time. Repeating a stored one does nothing, and giving
   it another value is a mistake.
 - A value has up to 6 decimal places and is within about 9.2e12 of 0. It's never rounded.
-- A name is one word, with no `#` and no control characters.
+- A name is one word, with no `#` and no control characters. A `#` that follows a word with no space
+  between is a mistake, and so is a line that ends in CR alone.
 - Cleanup keeps a reading that's fresh enough for an open transaction. It doesn't keep a sensor's
   last reading for its own sake, or an expired one that a transaction is still working on, since
   that set can't commit. Decisions are kept forever.

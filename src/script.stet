@@ -45,9 +45,23 @@ pub fn each_step(script: [u8], apply: fn(Step) fails Refusal) {
 
 fn invalid(message: Str) -> Invalid { Invalid { message } }
 
+// Refuses a comment that would take part of a word with it, or what looks like another line.
+fn without_comment(line: [u8]) -> [u8] {
+  if line.trim().has('\r') {
+    fail invalid("a line has to end in LF or CR LF, and not in CR")
+  }
+
+  (before, comment) = line.cut('#')
+  if comment is not none and before.last() is some(byte) and not byte.is_space() {
+    fail invalid("a comment needs a space before its #")
+  }
+
+  before
+}
+
 // Returns the step that this line completes, if any.
 fn read_line(line: [u8], number: Int, edit draft: Draft?) -> Step? {
-  text = line.cut('#').0.utf8() else fail invalid("this line isn't UTF-8")
+  text = without_comment(line).utf8() else fail invalid("this line isn't UTF-8")
   words = text.words().list()
   if words.is_empty() { return none }
 
