@@ -199,6 +199,17 @@ fn decide(name: Str, sensor: Str, takes: Duration = 0s) -> Text {
   "decide {name}\nneed {sensor} within 1m\ntakes {takes}\ntimeout 1m\notherwise rest\nend\n"
 }
 
+test "a reading can't be kept fresh by waits that are too short to count" with scenarios {
+  with_tool(() => {
+    waits = "wait 999ns\n".repeat(2000)
+    script = "reading grid 0\nwait 1m\n{waits}{decide("late", "grid")}"
+    expect run_command("run home", input: script) == CommandResult {
+      exit_code: 1,
+      stderr: "fresh: line 3: a duration can't be finer than a microsecond\n",
+    }
+  })
+}
+
 test "status shows the open transactions, until they end" with scenarios {
   with_tool(() => {
     _ = run_script("reading grid 0\n" + decide("a", "grid", 5s) + decide("b", "load") + "wait 1s")
