@@ -59,6 +59,28 @@ test "what's finer than a microsecond is dropped from a time or a duration" {
   expect steps("at 1970-01-01T00:00:01.0000009Z\nwait 1999ns") == expected
 }
 
+test "a duration is read exactly, however it's written, or is refused" (
+  micros: u32,
+  has_more: Bool,
+  more: Int,
+) {
+  nanos = Int(micros) * 1000 + if has_more { more.floor_mod(1000) } else { 0 }
+  seconds = "{nanos / 1_000_000_000}.{(nanos % 1_000_000_000).zero_pad(9)}"
+  word = each(
+    "{nanos}ns",
+    "{micros}us{nanos % 1000}ns",
+    "{micros}.{(nanos % 1000).zero_pad(3)}us",
+    "{seconds}s",
+    "+0d{seconds}s",
+    "PT{seconds}S",
+  )
+  if nanos % 1000 == 0 {
+    expect steps("wait {word}") == [:wait(1us * Int(micros))]
+  } else {
+    expect mistake("wait {word}") == "1: a duration can't be finer than a microsecond"
+  }
+}
+
 test "a mistake in a step" {
   expect mistake("\nsleep 5s") == "2: expected at, wait, reading, decide or cleanup"
   expect mistake("wait 5 s") == "1: expected `wait DURATION`"
