@@ -20,8 +20,8 @@
 
 ## Other rules
 - A new store's clock is at the start of 1970. It never goes back, and neither it nor a deadline
-  can pass the year 9999. Times count in microseconds, and are printed in UTC. Anything finer in a
-  time or a duration is dropped.
+  can pass the year 9999. Times count in microseconds, and are printed in UTC. Anything finer is
+  dropped from a time. In a duration it's a mistake, unless it's under a nanosecond.
 - Both limits are inclusive: a reading that's exactly as old as allowed is fresh.
 - A set is the best one when it's picked. Newer readings that arrive during the work don't replace
   it, unless it expires.

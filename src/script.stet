@@ -184,7 +184,12 @@ fn read_time(word: Str) -> Moment {
 }
 
 fn read_span(word: Str) -> Span {
-  if time.parse_duration(word) is some(duration) and Span.of(duration) is some(span) { return span }
+  if time.parse_duration(word) is some(duration) and Span.of(duration) is some(span) {
+    // The library rounds down, so only whole microseconds are as long with a minus sign.
+    if time.parse_duration("-{word.trim_prefix("+").trim_prefix("-")}") == -span { return span }
+    fail invalid("a duration can't be finer than a microsecond")
+  }
+
   fail invalid("expected a duration such as 0s, 500ms or 1h30m, but found {word}")
 }
 

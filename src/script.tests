@@ -54,9 +54,9 @@ test "`apart` and `takes` are 0s if they're left out" {
     and plan.takes == 0s
 }
 
-test "what's finer than a microsecond is dropped from a time or a duration" {
-  expected: List<Step> = [:at(second(1)), :wait(1us)]
-  expect steps("at 1970-01-01T00:00:01.0000009Z\nwait 1999ns") == expected
+test "what's finer than a microsecond is dropped from a time, and refused in a duration" {
+  expect steps("at 1970-01-01T00:00:01.0000009Z") == [:at(second(1))]
+  expect mistake("wait 1999ns") == "1: a duration can't be finer than a microsecond"
 }
 
 test "a duration is read exactly, however it's written, or is refused" (
