@@ -53,8 +53,11 @@ pub type Engine {
   claim every pub method {
     if (old self).waits_rightly() { @waits_rightly() }
   }
-  // A transaction works on the best set that there was when it picked, and commits that very set.
+  // A transaction works on the best set that there was when it picked.
   claim every pub method { @has_best_sets_since(old self) }
+  // It commits that very set when the work ends, unless the set or the deadline has expired by
+  // then.
+  claim every pub method { @keeps_good_sets_of(old self) }
   // A transaction stays open until it commits or reaches its deadline, and never commits after it.
   claim every pub method {
     every transaction in (old self).open {
@@ -114,6 +117,25 @@ spec fn Engine.is_working_on(self, decision: Decision) -> Bool {
   any transaction in @open {
     transaction.question == decision.question
       and transaction.attempt == Attempt { evidence: decision.evidence, ends: decision.committed }
+  }
+}
+
+spec fn Engine.keeps_good_sets_of(self, before: Engine) -> Bool {
+  every transaction in before.open {
+    if transaction.attempt is some(attempt)
+        and attempt.ends <= transaction.deadline
+        and transaction.question.demand.is_compatible(attempt.evidence, attempt.ends) {
+      @open.has(transaction)
+        or (@store.decisions.get(transaction.question.name) is some(decision)
+          and decision.evidence == attempt.evidence
+          and decision.committed == attempt.ends)
+    }
+  }
+}
+
+spec fn Engine.keeps_attempts_of(self, before: Engine) -> Bool {
+  before.open.size <= @open.size and every i, transaction in before.open {
+    transaction.attempt is none or @open[i] == transaction
   }
 }
 
@@ -187,13 +209,20 @@ pub fn Engine.apply(edit self, step: Step) {
   // A transaction that takes no time, or has no time to wait, ends in the same step.
   spec midway = self
   prove midway.has_best_sets_since(old self)
+  prove midway.keeps_good_sets_of(old self)
   @run_until(@store.now)
   proof best_sets_carry_over(old self, midway, self)
+  proof good_sets_carry_over(old self, midway, self)
 }
 
 proof fn best_sets_carry_over(first: Engine, second: Engine, third: Engine) {
   require second.has_best_sets_since(first) and third.follows(second)
   claim third.has_best_sets_since(first)
+}
+
+proof fn good_sets_carry_over(first: Engine, second: Engine, third: Engine) {
+  require second.keeps_good_sets_of(first) and third.follows(second)
+  claim third.keeps_good_sets_of(first)
 }
 
 pub fn Engine.changes(self) -> Changes {
@@ -246,6 +275,7 @@ fn Engine.begin(edit self, plan: Plan) {
 fn Engine.receive(edit self, reading: Reading) {
   claim if (old self).waits_rightly() { @waits_rightly() }
   claim @has_best_sets_since(old self)
+  claim @keeps_attempts_of(old self)
 
   if not @store.add(reading) { return }
   note(edit @events, @store.now, :stored(reading))
@@ -259,6 +289,7 @@ fn Engine.receive(edit self, reading: Reading) {
     }
 
     invariant @has_best_sets_since(old self)
+    invariant @keeps_attempts_of(old self)
 
     // One that's waiting had no compatible set, so any set that it has now includes this reading.
     if @open[index].attempt is not none { continue }
@@ -297,6 +328,7 @@ spec fn Engine.follows(self, before: Engine) -> Bool {
     and (every name, decision in before.store.decisions { @store.decisions.get(name) == decision })
     and (if before.waits_rightly() { @waits_rightly() })
     and @has_best_sets_since(before)
+    and @keeps_good_sets_of(before)
     and every question: Question {
       every deadline: Moment {
         if before.accounts_for(question, deadline) { @accounts_for(question, deadline) }
@@ -345,6 +377,7 @@ proof fn follows_in_turn(first: Engine, second: Engine, third: Engine) {
   claim third.follows(first)
 
   best_sets_carry_over(first, second, third)
+  good_sets_carry_over(first, second, third)
 }
 
 fn Engine.set_clock(edit self, moment: Moment) {
@@ -355,7 +388,9 @@ fn Engine.set_clock(edit self, moment: Moment) {
 }
 
 fn Engine.time_out(edit self, index: Int) {
-  proved require 0 <= index < @open.size and @open[index].deadline == @store.now
+  proved require 0 <= index < @open.size
+    and @open[index].deadline == @store.now
+    and if @open[index].attempt is some(attempt) { @store.now < attempt.ends }
   claim @follows(old self)
 
   note(edit @events, @store.now, :timed_out(@open.remove(index).question.name))
