@@ -188,6 +188,7 @@ fn Transaction.can_resume(self, store: Store) -> Bool {
 }
 
 pub fn Engine.apply(edit self, step: Step) {
+  claim fails == (old self).refuses(step)
   claim if fails { identical(self, old self) }
   claim if succeeds {
     every open in @open { @store.now < open.due() }
@@ -195,6 +196,13 @@ pub fn Engine.apply(edit self, step: Step) {
 
   claim if succeeds and step is :decide(plan) {
     @accounts_for(plan.question, old @store.now + plan.timeout)
+  }
+
+  // Each step does what it says to the clock and the readings, and no more.
+  claim if succeeds {
+    @store.now == (old self).clock_after(step) and every reading: Reading {
+      @store.readings.holds(reading) == (old self).holds_after(step, reading)
+    }
   }
 
   match step {
@@ -213,6 +221,40 @@ pub fn Engine.apply(edit self, step: Step) {
   @run_until(@store.now)
   proof best_sets_carry_over(old self, midway, self)
   proof good_sets_carry_over(old self, midway, self)
+}
+
+spec fn Engine.refuses(self, step: Step) -> Bool {
+  match step {
+    :at(moment) => moment < @store.now
+    :wait(span) => is_past_year_9999(@store.now + span)
+    :reading(sensor, value, taken) => (taken else @store.now) > @store.now
+      or (@store.readings.value_at(sensor, taken else @store.now) is some(other) and other != value)
+    :decide(plan) => @store.decisions.has(plan.question.name)
+      or (any open in @open { open.question.name == plan.question.name })
+      or is_past_year_9999(@store.now + plan.timeout)
+    :cleanup(_) => false
+  }
+}
+
+spec fn is_past_year_9999(moment: Moment) -> Bool { moment.seconds() >= 253_402_300_800 }
+
+spec fn Engine.clock_after(self, step: Step) -> Moment {
+  match step {
+    :at(moment) => moment
+    :wait(span) => @store.now + span
+    :reading(_, _, _) | :decide(_) | :cleanup(_) => @store.now
+  }
+}
+
+spec fn Engine.holds_after(self, step: Step, reading: Reading) -> Bool {
+  is_held = @store.readings.holds(reading)
+  match step {
+    :reading(sensor, value, taken) => is_held
+      or reading == Reading { sensor, value, taken: taken else @store.now }
+    :cleanup(max_age) => is_held
+      and (@store.now - reading.taken <= max_age or @store.cites(reading) or @may_need(reading))
+    :at(_) | :wait(_) | :decide(_) => is_held
+  }
 }
 
 proof fn best_sets_carry_over(first: Engine, second: Engine, third: Engine) {
@@ -428,9 +470,7 @@ spec fn Engine.may_need(self, reading: Reading) -> Bool {
 
 fn Engine.clean_up(edit self, max_age: Span) {
   claim every reading: Reading {
-    @store.readings.holds(reading)
-      == ((old @store).readings.holds(reading)
-        and (@store.now - reading.taken <= max_age or @store.cites(reading) or @may_need(reading)))
+    @store.readings.holds(reading) == (old self).holds_after(:cleanup(max_age), reading)
   }
 
   now = @store.now
