@@ -34,7 +34,15 @@ const readings_prefix = "readings-"
 fn Manifest.readings_name(self) -> Text { "{readings_prefix}{@generation}" }
 
 // A store that an earlier version made may have any N, and then takes turns within that pair.
-fn Manifest.other_generation(self) -> Size { @generation ^ 1 }
+fn Manifest.other_generation(self) -> Size {
+  claim result != @generation
+
+  @generation ^ 1
+}
+
+fn Manifest.old_log_name(self) -> Text { "{readings_prefix}{@other_generation()}" }
+
+fn path_of(folder: Path, name: Str) -> Path { "{folder}/{name}" }
 
 // Saves what `work` does to the engine, unless it fails, and returns the events once they're
 // durable.
@@ -45,11 +53,25 @@ pub fn change<E>(folder: Path, work: fn(edit Engine) fails E) -> List<Event> {
       or (last read_manifest returned none and manifest == Manifest {})
   }
 
-  // Neither the events nor the removal of an old log come before that manifest is saved.
+  // Neither the events nor a removal come before that manifest is saved, and all that's ever
+  // removed is the log that it doesn't use.
   claim if succeeds { is_committed() }
-  claim before remove_old_log(_, manifest) {
-    is_committed() and last write_logs returned logged and manifest == logged
+  claim before io.remove(path, _) {
+    is_committed()
+      and last write_logs returned logged
+      and path == path_of(folder, logged.old_log_name())
   }
+
+  // There's no other way to change or remove a file.
+  claim never uses files except [
+    files.read,
+    io.make_folders,
+    io.lock,
+    io.sync,
+    io.remove,
+    write_manifest,
+    logs.append,
+  ]
 
   io.make_folders(folder)
   _lock = io.lock("{folder}/")
@@ -100,6 +122,23 @@ fn write_logs(folder: Path, saved: Manifest, engine: Engine) -> Manifest {
     result.now == engine.store.now and result.open == engine.open
   }
 
+  // Each log gets what has changed, and the manifest says how far it now goes.
+  claim if succeeds {
+    last Engine.changes(engine) returned changes
+      and result.generation
+        == (if changes.replaces_readings { saved.other_generation() } else { saved.generation })
+      and append_batch<Reading>(
+        name: result.readings_name(),
+        committed: if changes.replaces_readings { Extent {} } else { saved.readings },
+        batch: changes.readings,
+      ) returned (result.readings)
+      and append_batch<Decision>(
+        name: decisions_name,
+        committed: saved.decisions,
+        batch: changes.decisions,
+      ) returned (result.decisions)
+  }
+
   changes = engine.changes()
   var next = Manifest { ..saved, now: engine.store.now, open: engine.open }
   if changes.replaces_readings {
@@ -113,12 +152,12 @@ fn write_logs(folder: Path, saved: Manifest, engine: Engine) -> Manifest {
 }
 
 fn remove_old_log(folder: Path, manifest: Manifest) {
-  old_log: Path = "{folder}/{readings_prefix}{manifest.other_generation()}"
+  old_log = path_of(folder, manifest.old_log_name())
   if io.exists(old_log) { io.remove(old_log) }
 }
 
 fn read_log<T: Bytes<Anywhere> + Owned>(folder: Path, name: Str, committed: Extent) -> List<T> {
-  contents = logs.read("{folder}/{name}", committed) else fail Damaged { file: name }
+  contents = logs.read(path_of(folder, name), committed) else fail Damaged { file: name }
   var records = List<T>(), at = 0
   while at < contents.size {
     records.append(bytes.try_decode_at<List<T>>(contents, edit at) else fail Damaged { file: name })
@@ -133,13 +172,21 @@ fn append_batch<T: Bytes<Anywhere> + Owned>(
   committed: Extent,
   batch: List<T>,
 ) -> Extent {
+  claim if succeeds {
+    if batch.is_empty() {
+      result == committed
+    } else {
+      logs.append(path_of(folder, name), committed, bytes.encode(batch)) returned result
+    }
+  }
+
   if batch.is_empty() { return committed }
-  logs.append("{folder}/{name}", committed, bytes.encode(batch))
+  logs.append(path_of(folder, name), committed, bytes.encode(batch))
 }
 
 // Returns none if nothing has been saved in the folder.
 fn read_manifest(folder: Path) -> Manifest? {
-  contents = io.read("{folder}/{manifest_name}") catch io.Error { reason: :missing, .. } {
+  contents = io.read(path_of(folder, manifest_name)) catch io.Error { reason: :missing, .. } {
     has_log = io.list_names(folder).any(name => name == decisions_name or is_readings_log(name))
     if has_log { fail Damaged { file: manifest_name } }
     return none
@@ -159,7 +206,7 @@ fn write_manifest(folder: Path, manifest: Manifest) {
   claim if succeeds { io.save(durable: true) returned _ }
 
   contents = bytes.encode(manifest)
-  io.save("{folder}/{manifest_name}", concat([crc.crc32c(0, contents).le_bytes(), contents]))
+  io.save(path_of(folder, manifest_name), concat([crc.crc32c(0, contents).le_bytes(), contents]))
 }
 
 fn is_readings_log(name: Str) -> Bool {
