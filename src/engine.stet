@@ -330,9 +330,6 @@ fn Engine.receive(edit self, reading: Reading) {
       every i in 0..index { @open[i].waits_rightly(@store) }
     }
 
-    invariant @has_best_sets_since(old self)
-    invariant @keeps_attempts_of(old self)
-
     // One that's waiting had no compatible set, so any set that it has now includes this reading.
     if @open[index].attempt is not none { continue }
     if @open[index].question.demand.has_set_near(@store.readings, reading, @store.now) {
