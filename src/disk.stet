@@ -72,6 +72,7 @@ pub fn change<E>(folder: Path, work: fn(edit Engine) fails E) -> List<Event> {
     write_manifest,
     logs.append,
   ]
+  claim never uses logs.append except [write_logs]
 
   io.make_folders(folder)
   _lock = io.lock("{folder}/")
