@@ -7,6 +7,19 @@
 - **Which set wins if several have the same oldest reading?** The one with the newest reading of
   every sensor. There is always exactly one such set.
 - **What follows a failed check at commit?** The transaction searches again, until its timeout.
+- **Should a time with nanoseconds be refused?** They're dropped, so that a feed with nine digits
+  works. So a decision can commit on readings that were written as up to 999ns too old or too far
+  apart. Leap seconds aren't counted either, and 23:59:60 is read as the second after it.
+- **Should a script have to say that it's complete?** If the program that pipes one in dies, what
+  has arrived is run, even `reading battery 2` cut from `reading battery 28`. Requiring a last line
+  ending would catch a cut line, and a closing word any cut, but both refuse scripts that work now.
+- **How large does it have to get?** The spec gives no sizes, so it's built for one household. These
+  grow with the square of the script, and would need indexes: a million readings with a cleanup
+  every 60 take 18 s, 40,000 transactions that are open at once 17 s, and 2,000 that each search up
+  to 200,000 fresh versions in vain 23 s.
+- **Should a load check that a waiting transaction has no set?** It doesn't, since that would repeat
+  each one's search for every command. No run saves such a transaction. One that's forged may time
+  out needlessly, but can't commit on bad readings.
 
 ## Rules that must always hold
 1. No decision commits on an expired reading.
@@ -17,6 +30,7 @@
 5. A decision that I was told about is never lost or changed, and nor is its evidence, even if the
    power fails.
 6. A script takes effect completely or not at all.
+7. A run never changes or removes a file that doesn't have one of the store's own names.
 
 ## Other rules
 - A new store's clock is at the start of 1970. It never goes back, and neither it nor a deadline
@@ -43,10 +57,9 @@
   last reading for its own sake, or an expired one that a transaction is still working on, since
   that set can't commit. Decisions are kept forever.
 - `run` makes a missing folder, even if its script then fails. An empty folder is an empty store.
-- The store's files are `manifest`, `decisions`, `readings-0` and `readings-1`, and any other file in
-  its folder is left alone. A store whose log already has a higher number uses that number's pair
-  instead, such as 6 and 7. A folder with no manifest is taken for a damaged store if it has
-  `decisions`, or `readings-` and any number.
+- The store's files are `manifest`, `decisions`, `readings-0` and `readings-1`. A store whose log
+  already has a higher number uses that number's pair instead, such as 6 and 7. A folder with no
+  manifest is taken for a damaged store if it has `decisions`, or `readings-` and any number.
 - A damaged store is refused by every command, and isn't repaired. One whose checksums are right is
   damaged too if it fails a check that README.md lists.
 - If an old log can't be removed after a cleanup, the run warns and succeeds, and the next one
