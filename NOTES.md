@@ -1,25 +1,7 @@
 # Notes
 
 ## Open questions
-- **Whose clock says that a reading is fresh?** The spec calls the transactions scripted, so the
-  script moves the clock and the machine's is never read. A feed of live readings has to send the
-  time with them.
-- **Which set wins if several have the same oldest reading?** The one with the newest reading of
-  every sensor. There is always exactly one such set.
-- **What follows a failed check at commit?** The transaction searches again, until its timeout.
-- **Should a time with nanoseconds be refused?** They're dropped, so that a feed with nine digits
-  works. So a decision can commit on readings that were written as up to 999ns too old or too far
-  apart. Leap seconds aren't counted either, and 23:59:60 is read as the second after it.
-- **Should a script have to say that it's complete?** If the program that pipes one in dies, what
-  has arrived is run, even `reading battery 2` cut from `reading battery 28`. Requiring a last line
-  ending would catch a cut line, and a closing word any cut, but both refuse scripts that work now.
-- **How large does it have to get?** The spec gives no sizes, so it's built for one household. These
-  grow with the square of the script, and would need indexes: a million readings with a cleanup
-  every 60 take 18 s, 40,000 transactions that are open at once 17 s, and 2,000 that each search up
-  to 200,000 fresh versions in vain 23 s.
-- **Should a load check that a waiting transaction has no set?** It doesn't, since that would repeat
-  each one's search for every command. No run saves such a transaction. One that's forged may time
-  out needlessly, but can't commit on bad readings.
+None.
 
 ## Rules that must always hold
 1. No decision commits on an expired reading.
@@ -33,12 +15,19 @@
 7. A run never changes or removes a file that doesn't have one of the store's own names.
 
 ## Other rules
+- The script moves the clock, and the machine's clock is never read. So a feed of live readings has
+  to send the time with them.
 - A new store's clock is at the start of 1970. It never goes back, and neither it nor a deadline
-  can pass the year 9999. Times count in microseconds, and are printed in UTC. Anything finer is
-  dropped from a time. In a duration it's a mistake, unless it's under a nanosecond.
+  can pass the year 9999.
+- Times count in microseconds, and are printed in UTC. Anything finer is dropped from a time, and
+  ages and distances are judged on the times as stored. In a duration it's a mistake, unless it's
+  under a nanosecond. Leap seconds aren't counted, and 23:59:60 is read as the second after it.
 - Both limits are inclusive: a reading that's exactly as old as allowed is fresh.
+- Among sets with the same oldest reading, the one with the newest reading of every sensor wins.
+  There is always exactly one such set.
 - A set is the best one when it's picked. Newer readings that arrive during the work don't replace
   it, unless it expires.
+- After a failed check at commit, the transaction searches again until its timeout.
 - What's due at a time happens before the script's lines at that time, in the order in which the
   transactions began. So a reading that arrives at a deadline is too late, though work that ends at
   the deadline commits.
@@ -62,5 +51,9 @@
   manifest is taken for a damaged store if it has `decisions`, or `readings-` and any number.
 - A damaged store is refused by every command, and isn't repaired. One whose checksums are right is
   damaged too if it fails a check that README.md lists.
+- A load doesn't repeat a waiting transaction's search. No run saves one that has a set. One that's
+  forged may time out needlessly, but can't commit on bad readings.
 - If an old log can't be removed after a cleanup, the run warns and succeeds, and the next one
   removes it.
+- It's for one household, so three costs may grow with the square of a script: those of many
+  cleanups, of many transactions that are open at once, and of many long searches that find nothing.
