@@ -18,11 +18,12 @@ const earlier = """
     timeout 1m
     otherwise rest
   end
+
   """
 
 // Each begins with `at` and then moves the clock, so that it can't take effect twice.
-const append = "at 2027-01-07T18:00:10Z\nreading battery 40\nwait 1s"
-const compact = "{append}\ncleanup 0s"
+const append = "at 2027-01-07T18:00:10Z\nreading battery 40\nwait 1s\n"
+const compact = "{append}cleanup 0s\n"
 
 const reads: List<Text> = ["status home", "readings home", "decisions home"]
 
@@ -34,7 +35,7 @@ fn with_scripts(scene: fn()) {
       ("earlier", earlier),
       ("append", append),
       ("compact", compact),
-      ("solar", "reading solar 5"),
+      ("solar", "reading solar 5\n"),
     ],
     scene,
   )
@@ -71,7 +72,7 @@ test "whatever fails, a second cleanup can use the name of the log that the firs
   with_store(() => {
     simulate(() => {
       _ = run_command("run home compact")
-      _ = run_command("run home", input: "reading solar 5\nwait 1m\ncleanup 0s")
+      _ = run_command("run home", input: "reading solar 5\nwait 1m\ncleanup 0s\n")
     })
 
     power_loss()

@@ -36,7 +36,7 @@ test "the example, from a file or from standard input" with scenarios {
 
 test "each exit code" with scenarios {
   with_tool(() => {
-    expect run_command("run home", input: "wait 1s\nat 1970-01-01T00:00:00Z") == CommandResult {
+    expect run_command("run home", input: "wait 1s\nat 1970-01-01T00:00:00Z\n") == CommandResult {
       exit_code: 1,
       stderr: "fresh: line 2: the clock is at 1970-01-01T00:00:01Z, and can't go back\n",
     }
@@ -58,20 +58,21 @@ fn run_script(script: Str) -> Text {
 }
 
 test "a script does the same when it's split between two runs, after any step" with scenarios {
-  lines = evening.utf8_lossy().lines()
-  ends = List
-    .filled_by(lines.size, i => i)
-    .filter(i => { ["at", "wait", "reading", "end"].has(lines[i].cut(' ').0) })
+  lines = evening.utf8_lossy().lines().map(line => "{line}\n")
+  ends = List.filled_by(lines.size, i => i).filter(i => {
+    ["at", "wait", "reading", "end"].has(lines[i].trim_end().cut(' ').0)
+  })
+
   split = ends[each(0..ends.size)] + 1
   with_tool(() => {
-    expect run_script(lines[..split].join("\n")) + run_script(lines[split..].join("\n"))
+    expect run_script(lines[..split].join("")) + run_script(lines[split..].join(""))
       == evening_output
   })
 }
 
 test "a script with a mistake changes nothing" with scenarios {
   with_tool(() => {
-    failed = run_command("run home", input: concat([evening, "oops"]))
+    failed = run_command("run home", input: concat([evening, "oops\n"]))
     expect failed.exit_code == 1 and failed.stdout == ""
     expect run_command("run home evening").stdout == evening_output
   })
@@ -93,12 +94,12 @@ test "a file that is changed, cut short or missing is reported, and nothing is w
       stderr: "fresh: the store's file {name} is damaged or missing\n",
     }
 
-    expect run_command("run home", input: "reading grid 5") == refusal
+    expect run_command("run home", input: "reading grid 5\n") == refusal
     expect run_command("decisions home") == refusal
     expect read_file_bytes("home/{name}") == contents
 
     remove_file("home/{name}")
-    expect run_command("run home", input: "reading grid 5") == refusal
+    expect run_command("run home", input: "reading grid 5\n") == refusal
   })
 }
 
@@ -108,28 +109,28 @@ test "cleanup removes readings from the files, and a later run still keeps the c
     _ = run_script(evening.utf8_lossy().replace("cleanup 10m", ""))
     before = read_file_bytes("home/readings-0") else panic("the run wrote it")
 
-    expect run_script("cleanup 0s").ends_with("cleanup removed 4 readings, kept 5\n")
+    expect run_script("cleanup 0s\n").ends_with("cleanup removed 4 readings, kept 5\n")
     expect read_file_bytes("home/readings-0") is none
     expect read_file_bytes("home/readings-1") is some(after) and after.size < before.size
-    expect run_script("reading grid 1\nwait 1s\ncleanup 0s")
+    expect run_script("reading grid 1\nwait 1s\ncleanup 0s\n")
       .ends_with("removed 1 reading, kept 5\n")
   })
 }
 
 test "a cleanup may remove everything, and a removed reading may come again" with scenarios {
   with_tool(() => {
-    _ = run_script("reading grid 1\nwait 1s")
-    expect run_script("cleanup 0s").ends_with("removed 1 reading, kept 0\n")
-    _ = run_script("reading grid 1 taken 1970-01-01T00:00:00Z")
-    expect run_script("cleanup 1s").ends_with("removed 0 readings, kept 1\n")
+    _ = run_script("reading grid 1\nwait 1s\n")
+    expect run_script("cleanup 0s\n").ends_with("removed 1 reading, kept 0\n")
+    _ = run_script("reading grid 1 taken 1970-01-01T00:00:00Z\n")
+    expect run_script("cleanup 1s\n").ends_with("removed 0 readings, kept 1\n")
   })
 }
 
 test "a cleanup that removes nothing doesn't undo an earlier one in the same script"
     with scenarios {
   with_tool(() => {
-    _ = run_script("reading grid 1\nwait 1s")
-    _ = run_script("reading load 2\ncleanup 0s\ncleanup 0s")
+    _ = run_script("reading grid 1\nwait 1s\n")
+    _ = run_script("reading load 2\ncleanup 0s\ncleanup 0s\n")
     expect run_command("readings home").stdout == "load 2 taken 1970-01-01T00:00:01Z\n"
   })
 }
@@ -139,7 +140,7 @@ test "many cleanups leave one log of readings, and remove nobody else's file" wi
     _ = run_script("")
     write_file("home/readings-2027.csv", "mine")
     for _ in 0..12 {
-      _ = run_script("reading grid 1\nwait 1s\nreading load 1\ncleanup 0s")
+      _ = run_script("reading grid 1\nwait 1s\nreading load 1\ncleanup 0s\n")
     }
 
     for n in 0..=12 {
@@ -153,9 +154,9 @@ test "many cleanups leave one log of readings, and remove nobody else's file" wi
 test "a run doesn't remove a script that's kept in the store's folder" with scenarios {
   with_tool(() => {
     _ = run_script("")
-    write_file("home/readings-20270107", "reading grid 0")
+    write_file("home/readings-20270107", "reading grid 0\n")
     expect run_command("run home home/readings-20270107") == CommandResult {}
-    expect read_file_bytes("home/readings-20270107") == "reading grid 0".bytes
+    expect read_file_bytes("home/readings-20270107") == "reading grid 0\n".bytes
   })
 }
 
@@ -186,7 +187,7 @@ test "decisions are printed with their evidence" with scenarios {
 test "readings are printed by sensor and time" with scenarios {
   with_tool(() => {
     _ = run_script(
-      "wait 1.5s\nreading load 5\nreading grid 0\nreading load -2.25 taken 1970-01-01T00:00:01Z"
+      "wait 1.5s\nreading load 5\nreading grid 0\nreading load -2.25 taken 1970-01-01T00:00:01Z\n"
     )
     loads = "load -2.25 taken 1970-01-01T00:00:01Z\nload 5 taken 1970-01-01T00:00:01.5Z\n"
     expect run_command("readings home load") == CommandResult { stdout: loads }
@@ -212,7 +213,7 @@ test "a reading can't be kept fresh by waits that are too short to count" with s
 
 test "status shows the open transactions, until they end" with scenarios {
   with_tool(() => {
-    _ = run_script("reading grid 0\n" + decide("a", "grid", 5s) + decide("b", "load") + "wait 1s")
+    _ = run_script("reading grid 0\n" + decide("a", "grid", 5s) + decide("b", "load") + "wait 1s\n")
     expect run_command("status home").stdout.lines() == [
       "clock 1970-01-01T00:00:01Z",
       "readings 1",
@@ -220,7 +221,7 @@ test "status shows the open transactions, until they end" with scenarios {
       "open a: working on grid=0 (1s old), times out 1970-01-01T00:01:00Z",
       "open b: waiting, times out 1970-01-01T00:01:00Z",
     ]
-    expect run_script("wait 2m")
+    expect run_script("wait 2m\n")
       == "1970-01-01T00:00:05Z a committed rest\n1970-01-01T00:01:00Z b timed out\n"
     expect run_command("status home").stdout
       == "clock 1970-01-01T00:02:01Z\nreadings 1\ndecisions 1\n"

@@ -21,11 +21,12 @@ const block = """
     if grid < 180 and battery <= 30.5 then run
     otherwise rest
   end
+
   """
 
 test "the steps of one line, among comments, blank lines and CR LF" {
   script = "\u{feff}at 1970-01-01T01:01:00+01:00\r\n\n# Dusk\nwait 1m30s\nreading load -0.5\n"
-    + "reading iná 3 taken 1970-01-01T00:00:07Z\ncleanup 1d"
+    + "reading iná 3 taken 1970-01-01T00:00:07Z\ncleanup 1d\n"
   expected: List<Step> = [
     :at(second(60)),
     :wait(90s),
@@ -45,18 +46,19 @@ test "a decide block" {
   policy = Policy { rules: [Rule { action: "run", conditions }], otherwise: "rest" }
   question = Question { name: "evening", demand: Demand { needs, max_apart: 20s }, policy }
   expect steps(block) == [:decide(Plan { question, takes: 1.5s, timeout: 2m })]
-  expect mistake("decide a\nneed grid within 1s\ntimeout 0s\notherwise rest\nend") == "no mistake"
+  expect mistake("decide a\nneed grid within 1s\ntimeout 0s\notherwise rest\nend\n") == "no mistake"
 }
 
 test "`apart` and `takes` are 0s if they're left out" {
-  expect steps("decide a\nneed grid within 1s\ntimeout 5s\notherwise rest\nend") is [:decide(plan)]
+  expect steps("decide a\nneed grid within 1s\ntimeout 5s\notherwise rest\nend\n")
+      is [:decide(plan)]
     and plan.question.demand.max_apart == 0s
     and plan.takes == 0s
 }
 
 test "what's finer than a microsecond is dropped from a time, and refused in a duration" {
-  expect steps("at 1970-01-01T00:00:01.0000009Z") == [:at(second(1))]
-  expect mistake("wait 1999ns") == "1: a duration can't be finer than a microsecond"
+  expect steps("at 1970-01-01T00:00:01.0000009Z\n") == [:at(second(1))]
+  expect mistake("wait 1999ns\n") == "1: a duration can't be finer than a microsecond"
 }
 
 test "a duration is read exactly, however it's written, or is refused" (
@@ -75,20 +77,21 @@ test "a duration is read exactly, however it's written, or is refused" (
     "PT{seconds}S",
   )
   if nanos % 1000 == 0 {
-    expect steps("wait {word}") == [:wait(1us * Int(micros))]
+    expect steps("wait {word}\n") == [:wait(1us * Int(micros))]
   } else {
-    expect mistake("wait {word}") == "1: a duration can't be finer than a microsecond"
+    expect mistake("wait {word}\n") == "1: a duration can't be finer than a microsecond"
   }
 }
 
 test "a mistake in a step" {
-  expect mistake("\nsleep 5s") == "2: expected at, wait, reading, decide or cleanup"
-  expect mistake("wait 5 s") == "1: expected `wait DURATION`"
-  expect mistake("wait -5s").starts_with("1: expected a duration")
-  expect mistake("at 2027-01-07T18:00:00").starts_with("1: expected a time")
-  expect mistake("reading a {each("NaN", "0.0000001", "1e13")}").starts_with("1: expected a number")
-  expect mistake("reading a\u{1b} 1") == "1: a name can't have a control character"
-  expect mistake([255]) == "1: this line isn't UTF-8"
+  expect mistake("\nsleep 5s\n") == "2: expected at, wait, reading, decide or cleanup"
+  expect mistake("wait 5 s\n") == "1: expected `wait DURATION`"
+  expect mistake("wait -5s\n").starts_with("1: expected a duration")
+  expect mistake("at 2027-01-07T18:00:00\n").starts_with("1: expected a time")
+  expect mistake("reading a {each("NaN", "0.0000001", "1e13")}\n")
+    .starts_with("1: expected a number")
+  expect mistake("reading a\u{1b} 1\n") == "1: a name can't have a control character"
+  expect mistake([255, '\n']) == "1: this line isn't UTF-8"
 }
 
 fn with_edit(from: Str, to: Str) -> Text { mistake(block.replace(from, to)) }
@@ -98,7 +101,7 @@ test "a mistake in a block" {
   expect with_edit("apart 20s", "") == "9: this `decide` has no `apart DURATION`"
   expect with_edit("timeout 2m", "") == "9: this `decide` has no `timeout DURATION`"
   expect with_edit("otherwise rest", "") == "9: this `decide` has no `otherwise ACTION`"
-  expect mistake("decide a\nend") == "2: this `decide` has no `need SENSOR within DURATION`"
+  expect mistake("decide a\nend\n") == "2: this `decide` has no `need SENSOR within DURATION`"
   expect with_edit("takes 1.5s", "apart 1s") == "5: this `decide` already has `apart`"
   expect with_edit("takes 1.5s", "takes 3m") == "9: this `decide` takes longer than its timeout"
   expect with_edit("need grid", "need battery") == "3: battery is already needed"
@@ -113,7 +116,8 @@ test "a name with a # in it is refused, and isn't cut short" {
 }
 
 test "a comment that ends in a lone CR doesn't hide the lines after it" {
-  expect mistake("# Dusk\rreading grid 0\r") == "1: a line has to end in LF or CR LF, and not in CR"
+  expect mistake("# Dusk\rreading grid 0\r\n")
+    == "1: a line has to end in LF or CR LF, and not in CR"
 }
 
 test "an action is read just as it's written, or is refused" {
