@@ -227,3 +227,44 @@ test "status shows the open transactions, until they end" with scenarios {
       == "clock 1970-01-01T00:02:01Z\nreadings 1\ndecisions 1\n"
   })
 }
+
+fn cut_off_at(line: Int) -> CommandResult {
+  CommandResult {
+    exit_code: 1,
+    stderr: "fresh: line {line}: this line has no line ending, and may have been cut off\n",
+  }
+}
+
+const waits_for_battery = """
+  at 2027-01-07T18:00:00Z
+  decide gen
+    need battery within 1m
+    timeout 1m
+    if battery < 20 then run
+    otherwise rest
+  end
+
+  """
+
+test "half a line isn't stored as a reading, so the whole one can still be sent" with scenarios {
+  with_tool(() => {
+    expect run_script(waits_for_battery) == "2027-01-07T18:00:00Z gen waiting\n"
+    expect run_command("run home", input: "wait 5s\nreading battery 8") == cut_off_at(2)
+    expect run_script("wait 5s\r\nreading battery 85\r\n").lines() == [
+      "2027-01-07T18:00:05Z gen picked battery=85 (0s old)",
+      "2027-01-07T18:00:05Z gen committed rest",
+    ]
+
+    write_file("feed.txt", "wait 5s\nreading grid 220\n# the next hou")
+    expect run_command("run home feed.txt") == cut_off_at(3)
+    expect run_command("status home")
+      == CommandResult { stdout: "clock 2027-01-07T18:00:05Z\nreadings 1\ndecisions 1\n" }
+  })
+}
+
+test "a script is refused if it's cut off in a block, or between CR and LF" with scenarios {
+  input = each("decide gen\n  need battery wi", "wait 1s\r\nreading grid 0\r")
+  with_tool(() => {
+    expect run_command("run home", input: input) == cut_off_at(2)
+  })
+}
