@@ -36,9 +36,18 @@ fn run(folder: Path, file: cli.File?) {
   claim before io.write_stdout(_) { disk.change returned _ }
   claim never uses Stdout except [io.write_stdout]
 
+  // A script that's cut off fails, and changes no file.
+  claim if succeeds { has_read_whole_script() }
+  claim before disk.write_logs(_, _, _) { has_read_whole_script() }
+  claim before disk.write_manifest(_, _) { has_read_whole_script() }
+
   text = io.reader_or_stdin(file?.path()).read_all()
   events = disk.change(folder, (edit engine) => script.each_step(text, step => engine.apply(step)))
   print_each(events, event => report.event_line(event) else "")
+}
+
+spec fn has_read_whole_script() -> Bool {
+  last io.Reader.read_all returned text and script.is_whole(text)
 }
 
 fn print_decisions(folder: Path, only: Text?) {

@@ -3,7 +3,9 @@
 // every set of readings.
 import random
 import time
-import server/scenarios { CommandResult, power_loss, read_file, run_command, write_file }
+import server/scenarios {
+  CommandResult, power_loss, read_file, read_file_bytes, run_command, write_file,
+}
 import ./main
 import ./report
 import ./samples { new_engine }
@@ -327,6 +329,43 @@ test "each run leaves in the files what the model has, and one with a mistake le
       if rng.below(3) == 0 { power_loss() }
       expect saved_contents() == model.contents()
     }
+  })
+}
+
+// Its lines end in LF or CR LF, and some have a comment.
+fn Model.dressed_script(edit self, edit rng: random.Rng) -> Text {
+  lines = @valid_script(edit rng).lines().map(line => {
+    "{line}{["", "", " ", " # iná"][rng.below(4)]}{["\n", "\r\n"][rng.below(2)]}"
+  })
+
+  lines.join("")
+}
+
+test "a script that's cut off anywhere in a line changes nothing, and can then be sent whole" (
+  seed: u64,
+) with scenarios {
+  var rng = random.new(seed), model = Model { tick: 1s }
+  scenarios.run(main.main, autostart: false, () => {
+    run_valid_script(edit model, edit rng)
+    before = own_files.map(name => read_file_bytes("home/{name}"))
+    whole = model.dressed_script(edit rng)
+    lines = whole.bytes.split('\n').list()
+    cut_line = rng.below(lines.size)
+    start = lines[..cut_line].sum(line => line.size + 1)
+    refusal = CommandResult {
+      exit_code: 1,
+      stderr: "fresh: line {cut_line + 1}: this line has no line ending, and may have been cut off\n",
+    }
+
+    for size in 1..=lines[cut_line].size {
+      part = whole.bytes[..start + size]
+      write_file("part", part)
+      expect run_command(["run home part", "run home"][rng.below(2)], input: part) == refusal
+      expect own_files.map(name => read_file_bytes("home/{name}")) == before
+    }
+
+    expect run_command("run home", input: whole) == CommandResult { stdout: model.printed }
+    expect saved_contents() == model.contents()
   })
 }
 

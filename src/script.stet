@@ -23,8 +23,15 @@ type Draft {
   otherwise: Text? = none,
 }
 
+// A script that's cut off in the middle of a line is never whole.
+pub spec fn is_whole(script: [u8]) -> Bool {
+  script.is_empty() or script == "\u{feff}".bytes or script.last() == '\n'
+}
+
 // Passes each step to `apply`, and stops at the first one that's wrong or is refused.
 pub fn each_step(script: [u8], apply: fn(Step) fails Refusal) {
+  claim if succeeds { is_whole(script) }
+
   var draft: Draft? = none, number = 0
   for line in (script.strip_prefix("\u{feff}") else script).split('\n') {
     number += 1

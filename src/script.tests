@@ -156,6 +156,51 @@ test "however its lines end, each step of a script is read, or the script is ref
   }
 }
 
+const cut_off = "this line has no line ending, and may have been cut off"
+
+test "a cut is reported at its line, and is only missed between two lines outside a block" {
+  script = "wait 5s  # iná\n\n{block}reading battery 85\n".replace("\n", each("\n", "\r\n"))
+  for size in 1..=script.size {
+    part = script.bytes[..size]
+    whole_lines = part.count(byte => byte == '\n')
+    expect mistake(part)
+      == if part.last() != '\n' {
+        "{whole_lines + 1}: {cut_off}"
+      } else if 3 <= whole_lines < 11 {
+        "3: this `decide` has no `end`"
+      } else {
+        "no mistake"
+      }
+  }
+}
+
+test "a last line with no ending is reported as cut off, whatever it holds" (noise: [u8]) {
+  (before, line) = each(("", 1), ("\u{feff}", 1), (block.trim_suffix("end\n"), 9))
+  start = each("wait 1s", "end", "# Dusk", " ", "\r", "# Dusk\rreading grid 0\r", "oops")
+  expect mistake(concat([before, start])) == "{line}: {cut_off}"
+  expect mistake(concat([before, start, noise.replace("\n", "")])) == "{line}: {cut_off}"
+}
+
+test "an empty script is whole, with or without a byte-order mark, but not with part of one" {
+  expect steps(each("", "\u{feff}", "\u{feff}\n")).is_empty()
+  expect mistake("\u{feff}".bytes[..each(1, 2)]) == "1: {cut_off}"
+}
+
+test "a mistake or a refusal above a line that's cut off is the one that's reported" {
+  expect mistake("wait 5 s\nwait 1") == "1: expected `wait DURATION`"
+  expect mistake("decide a\nneed grid\nen") == "2: expected `need SENSOR within DURATION`"
+  expect each_step("{block}wait 1", _ => fail Refusal.name_in_use("evening")) fails Mistake {
+    line: 1,
+    message: "there's already a decision named evening",
+  }
+}
+
+test "a step whose last line is cut off isn't tried" {
+  (text, line) = each(("reading grid 0", 1), (block.trim_end(), 9))
+  expect each_step(text, _ => panic("the step was tried")) fails Mistake(found)
+    and found == Mistake { line, message: cut_off }
+}
+
 test "a block that's refused is reported at its first line" {
   expect each_step("\n{block}", _ => fail Refusal.name_in_use("evening")) fails Mistake {
     line: 2,
