@@ -13,6 +13,8 @@ None.
    power fails.
 6. A script takes effect completely or not at all.
 7. A run never changes or removes a file that doesn't have one of the store's own names.
+8. A script that's cut off in the middle of a line changes nothing, wherever in the line the cut
+   falls.
 
 ## Other rules
 - The script moves the clock, and the machine's clock is never read. So a feed of live readings has
@@ -42,6 +44,9 @@ None.
 - A value has up to 6 decimal places and is within about 9.2e12 of 0. It's never rounded.
 - A name is one word, with no `#` and no control characters. A `#` that follows a word with no space
   between is a mistake, and so is a line that ends in CR alone.
+- A last line with no line ending isn't read at all, so it's reported as cut off whatever it holds.
+  A mistake on an earlier line is reported instead. But what's only checked at a block's `end`, such
+  as whether its name is free, isn't checked if that `end` is the line that's cut off.
 - Cleanup keeps a reading that's fresh enough for an open transaction. It doesn't keep a sensor's
   last reading for its own sake, or an expired one that a transaction is still working on, since
   that set can't commit. Decisions are kept forever.

@@ -33,8 +33,17 @@ pub fn each_step(script: [u8], apply: fn(Step) fails Refusal) {
   claim if succeeds { is_whole(script) }
 
   var draft: Draft? = none, number = 0
-  for line in (script.strip_prefix("\u{feff}") else script).split('\n') {
+  var rest = script.strip_prefix("\u{feff}") else script
+  while not rest.is_empty() {
+    invariant is_whole(script) == (rest.is_empty() or rest.last() == '\n')
+
     number += 1
+    (line, some(after)) = rest.cut('\n') else fail Mistake {
+      line: number,
+      message: "this line has no line ending, and may have been cut off",
+    }
+
+    rest = after
     first_line = draft?.line else number
     step = read_line(line, number, edit draft) catch e {
       fail Mistake { line: number, message: e.message }
