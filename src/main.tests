@@ -268,3 +268,14 @@ test "a script is refused if it's cut off in a block, or between CR and LF" with
     expect run_command("run home", input: input) == cut_off_at(2)
   })
 }
+
+test "a cleanup of a thousand readings prints its count in plain digits" with scenarios {
+  thousand = List.filled_by(1000, n => "reading s{n} 1\n").join("")
+  rest = "wait 2s\nreading grid 0\ncleanup 1s\nwait 2s\ncleanup 1s\n"
+  with_tool(() => {
+    expect run_script("at 2027-01-07T18:00:00Z\n{thousand}{rest}").lines() == [
+      "2027-01-07T18:00:02Z cleanup removed 1000 readings, kept 1",
+      "2027-01-07T18:00:04Z cleanup removed 1 reading, kept 0",
+    ]
+  })
+}
