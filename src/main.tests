@@ -279,3 +279,17 @@ test "a cleanup of a thousand readings prints its count in plain digits" with sc
     ]
   })
 }
+
+test "every count and line number is in plain digits, past a thousand too" with scenarios {
+  script = List.filled_by(1234, n => {
+    "reading grid 0\n{decide("d{n}", "grid")}wait 1s\nreading load 0\n"
+  })
+
+  with_tool(() => {
+    expect run_command("run home", input: script.join("") + "wait 1") == cut_off_at(11107)
+    _ = run_script(script.join(""))
+    expect run_command("status home").stdout.lines()[1..] == ["readings 2468", "decisions 1234"]
+    expect run_script("wait 1s\ncleanup 0s\n")
+      .ends_with(" cleanup removed 1234 readings, kept 1234\n")
+  })
+}

@@ -22,6 +22,7 @@ awk -v decide="$decide" 'BEGIN {
 # After a cleanup of everything, what's left is exactly what the decisions cite.
 "$PROGRAM" decisions steady > before
 printf 'wait 1s\ncleanup 0s\n' | "$PROGRAM" run steady > out
+expect_line '1970-01-12T13:46:41Z cleanup removed 996667 readings, kept 20000'
 "$PROGRAM" decisions steady | cmp - before
 sed -n 's/^  \(.* taken [^,]*\),.*/\1/p' before | sort -u > cited
 "$PROGRAM" readings steady | sort | cmp - cited
