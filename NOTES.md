@@ -50,6 +50,7 @@ None.
 - Cleanup keeps a reading that's fresh enough for an open transaction. It doesn't keep a sensor's
   last reading for its own sake, or an expired one that a transaction is still working on, since
   that set can't commit. Decisions are kept forever.
+- Every count and line number is printed in plain digits, with no commas. `1 reading` is singular.
 - `run` makes a missing folder, even if its script then fails. An empty folder is an empty store.
 - The store's files are `manifest`, `decisions`, `readings-0` and `readings-1`. A store whose log
   already has a higher number uses that number's pair instead, such as 6 and 7. A folder with no

@@ -15,7 +15,7 @@ pub fn event_line(event: Event) -> Text? {
     :committed(decision) => "{decision.question.name} committed {decision.action}"
     :timed_out(name) => "{name} timed out"
     :cleaned(removed, kept) =>
-      "cleanup removed {removed.with_noun("reading", "readings")}, kept {kept}"
+      "cleanup removed {removed} {if removed == 1 { "reading" } else { "readings" }}, kept {kept}"
   }
 
   "{time_text(event.at)} {words}\n"
