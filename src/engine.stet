@@ -220,7 +220,7 @@ pub fn Engine.apply(edit self, step: Step) {
   prove midway.keeps_good_sets_of(old self)
   @run_until(@store.now)
   proof best_sets_carry_over(old self, midway, self)
-  proof good_sets_carry_over(old self, midway, self)
+  proof good_sets_carry_over(old self, midway, self)  // And likewise that no good set is dropped.
 }
 
 spec fn Engine.refuses(self, step: Step) -> Bool {
@@ -324,6 +324,7 @@ fn Engine.receive(edit self, reading: Reading) {
 
   spec added = @store
   for index in 0..@open.size {
+    // Picking changes neither the store nor how many transactions are open.
     invariant identical(@store, added) and @open.size == old @open.size
     invariant every i in index..@open.size { @open[i] == (old @open)[i] }
     invariant if (old self).waits_rightly() {
