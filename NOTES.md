@@ -15,12 +15,17 @@ None.
 7. A run never changes or removes a file that doesn't have one of the store's own names.
 8. A script that's cut off in the middle of a line changes nothing, wherever in the line the cut
    falls.
+9. An action is never replaced before its hold has passed, whether by a decision, a fallback, a
+   later run or a restarted watch.
+10. Every switch comes from a decision committed at that instant, or from a fallback that's due,
+    and one that I was told about is never lost or changed.
+11. Splitting a good script into several runs, between its steps, changes no answer.
 
 ## Other rules
 - The script moves the clock, and the machine's clock is never read. So a feed of live readings has
   to send the time with them.
-- A new store's clock is at the start of 1970. It never goes back, and neither it nor a deadline
-  can pass the year 9999.
+- A new store's clock is at the start of 1970. It never goes back, and neither it, a deadline nor
+  a watch's next round can pass the year 9999.
 - Times count in microseconds, and are printed in UTC. Anything finer is dropped from a time, and
   ages and distances are judged on the times as stored. In a duration it's a mistake, unless it's
   under a nanosecond. Leap seconds aren't counted, and 23:59:60 is read as the second after it.
@@ -39,6 +44,28 @@ None.
   `need` line.
 - A name can't be used while it's open or once it has committed. A timeout is printed but not
   stored, and frees the name.
+- A `watch` has a `decide`'s lines and rules, and its own lines anywhere among them. `every` comes
+  exactly once, and is above zero and no less than the timeout. `fallback` comes at most once, with
+  a count from 1 to 1000 in plain digits.
+- `hold` comes at most once for each action, and only for one that an `if`, the `otherwise` or the
+  `fallback` names. That's checked at the block's `end`. An action with no `hold` isn't held.
+- A later round begins as a `decide` would, after the commits and timeouts that are due at that time
+  and before the script's lines. Watches that are due together go in the order in which they were
+  last started, and a round that takes no time ends before the next watch's begins.
+- A line is a mistake if it would begin over 100000 rounds of one watch.
+- A round that times out calls for the fallback if that makes at least its count of timeouts in a
+  row. Only a commit starts the count again, even one whose action is held off. A fallback isn't a
+  decision.
+- An action is held from its switch, and can be replaced once exactly its hold has passed. Calling
+  for it again prints nothing and doesn't renew the hold. Only a round's end switches it, so a call
+  that was held off isn't remembered. The decision keeps the action that its rules gave.
+- After `unwatch`, an open round runs to its end, but never calls for anything or counts as a
+  timeout, even if the name is watched again. A restarted watch may have any lines. Its round
+  numbers go on, the action in force stays with the hold that it was given, and timeouts count from
+  zero.
+- Watching a name that's running, or unwatching one that isn't, is a mistake. A watch and a `decide`
+  may share a name.
+- `switches` prints nothing, and succeeds, for a name that was watched but never switched.
 - A reading can't be taken after the clock's time. Repeating a stored one does nothing, and giving
   it another value is a mistake.
 - A value has up to 6 decimal places and is within about 9.2e12 of 0. It's never rounded.
@@ -47,9 +74,10 @@ None.
 - A last line with no line ending isn't read at all, so it's reported as cut off whatever it holds.
   A mistake on an earlier line is reported instead. But what's only checked at a block's `end`, such
   as whether its name is free, isn't checked if that `end` is the line that's cut off.
-- Cleanup keeps a reading that's fresh enough for an open transaction. It doesn't keep a sensor's
-  last reading for its own sake, or an expired one that a transaction is still working on, since
-  that set can't commit. Decisions are kept forever.
+- Cleanup keeps a reading that's fresh enough for an open transaction, or for a running watch, even
+  if it will have expired by the next round. It doesn't keep a sensor's last reading for its own
+  sake, or an expired one that a transaction is still working on, since that set can't commit.
+  Decisions and switches are kept forever.
 - Every count and line number is printed in plain digits, with no commas. `1 reading` is singular.
 - `run` makes a missing folder, even if its script then fails. An empty folder is an empty store.
 - The store's files are `manifest`, `decisions`, `readings-0` and `readings-1`. A store whose log
@@ -62,4 +90,4 @@ None.
 - If an old log can't be removed after a cleanup, the run warns and succeeds, and the next one
   removes it.
 - It's for one household, so three costs may grow with the square of a script: those of many
-  cleanups, of many transactions that are open at once, and of many long searches that find nothing.
+  cleanups, of many transactions or watches at once, and of many long searches that find nothing.
