@@ -2,7 +2,7 @@
 //
 //     readings-N   a log with a batch of readings for each run
 //     decisions    a log with a batch of decisions for each run
-//     manifest     the clock, the open transactions, and how much of each log is committed
+//     manifest     the clock, the open transactions, the watches, and how much of each log counts
 //
 // A run adds to the logs and then replaces the manifest, which commits all of its work at once. If
 // a cleanup has removed readings, the rest go in a new log. N takes turns at being 0 and 1, so that
@@ -14,6 +14,7 @@ import ./engine { Engine, Event, Transaction }
 import ./logs { Extent }
 import ./readings { Reading, Readings }
 import ./store { Decision, Store }
+import ./watches { Watches }
 
 pub data Damaged { file: Text }
 
@@ -23,6 +24,7 @@ data Manifest {
   generation: Size = 0,  // The N in the name of the readings' log.
   readings: Extent = Extent {},
   decisions: Extent = Extent {},
+  watches: Watches = Watches {},
 }
 
 Manifest is Bytes { is_saved = true }
@@ -114,7 +116,7 @@ fn load(folder: Path, manifest: Manifest) -> Engine {
   decisions = read_log<Decision>(folder, decisions_name, manifest.decisions)
   store = Store.restore(manifest.now, readings, decisions)
     else fail Damaged { file: decisions_name }
-  Engine.resume(store, manifest.open) else fail Damaged { file: manifest_name }
+  Engine.resume(store, manifest.open, manifest.watches) else fail Damaged { file: manifest_name }
 }
 
 // Returns the manifest that would commit what was written.
@@ -141,7 +143,7 @@ fn write_logs(folder: Path, saved: Manifest, engine: Engine) -> Manifest {
   }
 
   changes = engine.changes()
-  var next = Manifest { ..saved, now: engine.store.now, open: engine.open }
+  var next = Manifest { ..saved, now: engine.store.now, open: engine.open, watches: engine.watches }
   if changes.replaces_readings {
     next.generation = saved.other_generation()
     next.readings = Extent {}

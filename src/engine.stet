@@ -2,10 +2,12 @@
 //
 // A transaction waits until there's a compatible set, works on that set for a while, and then
 // commits. If the store refuses the set by then, it starts again. It gives up at its deadline.
+// A watch begins one such transaction for each of its rounds.
 import time
 import ./demand { Span }
 import ./readings { Reading, Value }
 import ./store { Decision, Question, Refusal, Store }
+import ./watches { Watch, Watches }
 
 pub data Plan { question: Question, takes: Span, timeout: Span }
 
@@ -14,6 +16,7 @@ pub type Step =
   | wait(Span)
   | reading(sensor: Text, value: Value, taken: Moment?)
   | decide(Plan)
+  | watch(Watch)
   | cleanup(max_age: Span)
 
 pub data Attempt { evidence: List<Reading>, ends: Moment }
@@ -37,7 +40,8 @@ pub data Changes { readings: List<Reading>, replaces_readings: Bool, decisions: 
 
 pub type Engine {
   pub readonly store: Store,
-  pub readonly open: List<Transaction>,   // In the order in which they began.
+  pub readonly open: List<Transaction>,  // In the order in which they began.
+  pub readonly watches: Watches,
   pub readonly events: List<Event> = [],  // All that has happened since the engine was made.
   pub readonly loaded: ProofOnly<Store>,  // The store before those events.
 }
@@ -156,8 +160,12 @@ spec fn Transaction.is_intact(self, store: Store) -> Bool {
     }
 }
 
-// Returns none if the open transactions don't fit the store.
-pub fn Engine.resume(take store: Store, take open: List<Transaction>) -> Engine? {
+// Returns none if the open transactions or the watches don't fit the store.
+pub fn Engine.resume(
+  take store: Store,
+  take open: List<Transaction>,
+  take watches: Watches,
+) -> Engine? {
   claim (result is not none) == are_intact(old open, old store)
   claim if result is some(engine) {
     identical(engine.store, old store)
@@ -176,7 +184,8 @@ pub fn Engine.resume(take store: Store, take open: List<Transaction>) -> Engine?
     names.add(transaction.question.name)
   }
 
-  Engine { loaded: proof_only(store), store, open }
+  if watches.running.any(running => running.next_round < store.now) { return none }
+  Engine { loaded: proof_only(store), store, open, watches }
 }
 
 fn Transaction.can_resume(self, store: Store) -> Bool {
@@ -206,11 +215,12 @@ pub fn Engine.apply(edit self, step: Step) {
   }
 
   match step {
-    :at(moment) => @run_until(moment)
-    :wait(span) => @run_until(@time_after(span))
+    :at(moment) => @advance(moment)
+    :wait(span) => @advance(@time_after(span))
     :reading(sensor, value, taken) =>
       @receive(Reading { sensor, value, taken: taken else @store.now })
-    :decide(plan) => @begin(plan)
+    :decide(plan) => @decide(plan)
+    :watch(watch) => @watch(watch)
     :cleanup(max_age) => @clean_up(max_age)
   }
 
@@ -232,7 +242,7 @@ spec fn Engine.refuses(self, step: Step) -> Bool {
     :decide(plan) => @store.decisions.has(plan.question.name)
       or (any open in @open { open.question.name == plan.question.name })
       or is_past_year_9999(@store.now + plan.timeout)
-    :cleanup(_) => false
+    :watch(_) | :cleanup(_) => false
   }
 }
 
@@ -242,7 +252,7 @@ spec fn Engine.clock_after(self, step: Step) -> Moment {
   match step {
     :at(moment) => moment
     :wait(span) => @store.now + span
-    :reading(_, _, _) | :decide(_) | :cleanup(_) => @store.now
+    :reading(_, _, _) | :decide(_) | :watch(_) | :cleanup(_) => @store.now
   }
 }
 
@@ -253,7 +263,7 @@ spec fn Engine.holds_after(self, step: Step, reading: Reading) -> Bool {
       or reading == Reading { sensor, value, taken: taken else @store.now }
     :cleanup(max_age) => is_held
       and (@store.now - reading.taken <= max_age or @store.cites(reading) or @may_need(reading))
-    :at(_) | :wait(_) | :decide(_) => is_held
+    :at(_) | :wait(_) | :decide(_) | :watch(_) => is_held
   }
 }
 
@@ -303,13 +313,26 @@ fn note(edit events: List<Event>, at: Moment, take happening: Happening) {
   events.push(Event { at, happening })
 }
 
-fn Engine.begin(edit self, plan: Plan) {
+fn Engine.decide(edit self, plan: Plan) {
   name = plan.question.name
   if @store.decisions.has(name) or @open.any(other => other.question.name == name) {
     fail Refusal.name_in_use(name)
   }
 
-  deadline = @time_after(plan.timeout)
+  @begin(plan, @time_after(plan.timeout))
+}
+
+fn Engine.watch(edit self, watch: Watch) {
+  @watches.start(watch, @store.now)
+  @begin_round(@watches.running.size - 1)
+}
+
+fn Engine.begin_round(edit self, index: Int) {
+  plan = @watches.next_plan(index)
+  @begin(plan, @store.now + plan.timeout)
+}
+
+fn Engine.begin(edit self, plan: Plan, deadline: Moment) {
   @open.push(Transaction { question: plan.question, takes: plan.takes, deadline, attempt: none })
   @pick_or_wait(@open.size - 1)
 }
@@ -376,6 +399,19 @@ spec fn Engine.follows(self, before: Engine) -> Bool {
     }
 }
 
+// Stops the clock at each round on the way, which begins after all else that's due by then. Ties go
+// in the order of the running watches.
+fn Engine.advance(edit self, moment: Moment) {
+  @watches.check_rounds_until(moment)
+  while @watches.running.find_min_by(running => running.next_round) is some(index)
+      and @watches.running[index].next_round <= moment {
+    @run_until(@watches.running[index].next_round)
+    @begin_round(index)
+  }
+
+  @run_until(moment)
+}
+
 // Stops the clock at each commit and deadline on the way. Ties go in the order of `open`.
 fn Engine.run_until(edit self, moment: Moment) {
   claim fails == (moment < old @store.now)
@@ -390,7 +426,7 @@ fn Engine.run_until(edit self, moment: Moment) {
       and @open[index].due() <= moment {
     invariant if moment < old @store.now { identical(self, old self) } else { @store.now <= moment }
 
-    // Each part of a round follows the one before it, so the whole follows the start.
+    // Each part of a pass follows the one before it, so the whole follows the start.
     invariant @follows(old self)
 
     spec previous = self

@@ -96,3 +96,46 @@ test "the clock and deadlines stay within the year 9999" {
   expect after([:at(last), :wait(1us)]) fails Refusal.time_out_of_range
   expect after([:at(last), decide("a", timeout: 1us)]) fails Refusal.time_out_of_range
 }
+
+fn watch(name: Str, period: Duration = 30s, takes: Span = 0s, timeout: Span = 30s) -> Step {
+  :watch(Watch { plan: Plan { question: question(name), takes, timeout }, period })
+}
+
+test "a round begins at once, and then after the timeouts and before the lines of its time" {
+  expect story([watch("w"), decide("a"), :wait(30s), sample("battery"), sample("load")]) == [
+    "0: w#1 waits",
+    "0: a waits",
+    "30: w#1 times out",
+    "30: a times out",
+    "30: w#2 waits",
+    "30: w#2 picks [30, 30]",
+    "30: w#2 commits [30, 30]",
+  ]
+}
+
+test "watches that are due together go in the order in which they started, one at a time" {
+  expect story([watch("z", 20s, timeout: 0s), :wait(10s), watch("a", 10s, timeout: 0s), :wait(10s)])
+      .last_items(4)
+    == ["20: z#2 waits", "20: z#2 times out", "20: a#2 waits", "20: a#2 times out"]
+}
+
+test "a watch may share its name with a decide, but not with a running watch" {
+  expect after([decide("a"), watch("a"), watch("b"), decide("b")]).open.size == 4
+  expect after([watch("a"), :wait(1h), watch("a")]) fails Refusal.already_watched(_)
+}
+
+test "a step may begin 100000 rounds of each watch, and no more" {
+  steps = [watch("a", 1s, timeout: 0s), watch("b", 1s, timeout: 0s)]
+  expect after(steps + [:wait(100_001s - 1us)]).watches.rounds.values() == [100_001, 100_001]
+  expect after(steps + [:wait(100_001s)]) fails Refusal.too_many_rounds(_, _)
+  expect after(steps + [:at(second(100_001))]) fails Refusal.too_many_rounds(_, _)
+}
+
+test "a next round stays within the year 9999" {
+  last = Moment.from_seconds(253_402_300_800) - 1us
+  expect after([:at(last - 30s), watch("a"), :wait(30s - 1us)]).store.now == last - 1us
+  expect after([:at(last - 30s), watch("a"), :wait(30s)]) fails Refusal.round_out_of_range(_)
+  expect after([:at(last - 30s), watch("a", 30s + 1us)]) fails Refusal.round_out_of_range(_)
+  expect after([:at(last - 90s), watch("a"), :wait(60s)]).watches.running[0].next_round == last
+  expect after([watch("a", 24h * 365 * 30_000)]) fails Refusal.round_out_of_range(_)
+}

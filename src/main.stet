@@ -11,7 +11,7 @@ type Command =
   | run(store: cli.File, script: cli.File?)  // run a script, or standard input, in a store's folder
   | decisions(store: cli.File, name: Text?)  // print the decisions with their evidence, or just one
   | readings(store: cli.File, sensor: Text?)  // print the stored readings, or one sensor's
-  | status(store: cli.File)  // print the clock, the totals and the open transactions
+  | status(store: cli.File)  // print the clock, the totals, the open transactions and the watches
 
 Command is cli.Cli
 

@@ -1,4 +1,5 @@
 // These tests run the real main on a simulated machine.
+import codec
 import server/scenarios {
   CommandResult, read_file_bytes, remove_file, run_command, start_command, write_file,
 }
@@ -291,5 +292,64 @@ test "every count and line number is in plain digits, past a thousand too" with 
     expect run_command("status home").stdout.lines()[1..] == ["readings 2468", "decisions 1234"]
     expect run_script("wait 1s\ncleanup 0s\n")
       .ends_with(" cleanup removed 1234 readings, kept 1234\n")
+  })
+}
+
+// Returns a block with the given lines added.
+fn watch_gen(lines: Str) -> Text {
+  "watch gen\nneed grid within 30s\ntimeout 50s\nif grid < 180 then run\notherwise rest\n{lines}end\n"
+}
+
+test "a watch's rounds go on in a later run" with scenarios {
+  with_tool(() => {
+    expect run_script(watch_gen("every 1m\n")) == "1970-01-01T00:00:00Z gen#1 waiting\n"
+    expect run_script("wait 1m\n")
+      == "1970-01-01T00:00:50Z gen#1 timed out\n1970-01-01T00:01:00Z gen#2 waiting\n"
+    expect run_command("status home").stdout.lines()[3..] == [
+      "open gen#2: waiting, times out 1970-01-01T00:01:50Z",
+      "watch gen: no action yet, next round 1970-01-01T00:02:00Z",
+    ]
+  })
+}
+
+test "a watch that starts before the clock is set is a mistake" with scenarios {
+  input = watch_gen("every 1m\n") + "at 2027-01-07T19:00:00+01:00\n"
+  with_tool(() => {
+    expect run_command("run home", input: input) == CommandResult {
+      exit_code: 1,
+      stderr: "fresh: line 8: that would begin over 100000 rounds of gen\n",
+    }
+  })
+}
+
+// The last version without watches wrote these, in hex. It had committed `a`, and `b` was waiting.
+const store_before_watches: List<(Text, Text)> = [
+  (
+    "manifest",
+    "0c61decb85360497173b9f46b2bdfe00a104894b8d6490ae14de1b00879303e083df30bf347b7a41"
+      + "62822f27e2f760447265737482834c3ec0a1022222cdb51b00879303446c6f616400008287abfcfa"
+      + "1b5a5302770f1a40420f8287abfcfa1be5f26e941849",
+  ),
+  (
+    "decisions",
+    "a104b66d90ae3be29bea0083df30bf347b7a4161822f27e2f760447265737482834c3ec0a1022222"
+      + "cdb51b00879303446772696400a103044f9491cdb5000044677269644472657374",
+  ),
+  ("readings-0", "a103044f9491cdb500004467726964"),
+]
+
+test "a store from before watches still opens, and can be given one" with scenarios {
+  with_tool(() => {
+    for (name, hex) in store_before_watches {
+      write_file("home/{name}", codec.from_hex(hex) else panic("it's hex"))
+    }
+
+    _ = run_script(watch_gen("every 1m\n"))
+    expect run_command("status home").stdout.lines()[..4] == [
+      "clock 1970-01-01T00:00:01Z",
+      "readings 1",
+      "decisions 2",
+      "open b: waiting, times out 1970-01-01T00:01:00Z",
+    ]
   })
 }

@@ -66,6 +66,12 @@ pub fn status_lines(engine: Engine) -> List<Text> {
     )
   }
 
+  for running in engine.watches.running {
+    lines.push(
+      "watch {running.name()}: no action yet, next round {time_text(running.next_round)}\n"
+    )
+  }
+
   lines
 }
 

@@ -4,6 +4,7 @@ import ./engine { Engine }
 import ./policy { Policy }
 import ./readings { Reading, Readings, Value }
 import ./store { Question, Store }
+import ./watches { Watches }
 
 pub fn second(n: Int) -> Moment { Moment.from_seconds(n) }
 
@@ -27,4 +28,6 @@ pub fn question(name: Str) -> Question {
   Question { name, demand, policy: Policy { rules: [], otherwise: "run" } }
 }
 
-pub fn new_engine() -> Engine { Engine.resume(Store.new(), []) else panic("nothing is open") }
+pub fn new_engine() -> Engine {
+  Engine.resume(Store.new(), [], Watches {}) else panic("nothing is open")
+}

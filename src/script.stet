@@ -5,15 +5,19 @@ import ./engine { Plan, Step }
 import ./policy { Comparison, Condition, Policy, Rule }
 import ./readings { Value }
 import ./store { Question, Refusal }
+import ./watches { Period, Watch }
 
 pub data Mistake { line: Int, message: Text }
 
 // A mistake whose line isn't known yet.
 data Invalid { message: Text }
 
-// A `decide` block that hasn't reached its `end`.
+type Block = decide | watch
+
+// A block that hasn't reached its `end`.
 type Draft {
   line: Int,
+  block: Block,
   name: Text,
   needs: List<Need> = [],
   rules: List<Rule> = [],
@@ -21,6 +25,7 @@ type Draft {
   takes: Span? = none,
   timeout: Span? = none,
   otherwise: Text? = none,
+  period: Period? = none,
 }
 
 // A script that's cut off in the middle of a line is never whole.
@@ -55,7 +60,7 @@ pub fn each_step(script: [u8], apply: fn(Step) fails Refusal) {
   }
 
   if draft is some(open) {
-    fail Mistake { line: open.line, message: "this `decide` has no `end`" }
+    fail Mistake { line: open.line, message: "this `{open.block.name}` has no `end`" }
   }
 }
 
@@ -87,9 +92,9 @@ fn read_line(line: [u8], number: Int, edit draft: Draft?) -> Step? {
       return none
     }
 
-    plan = open.plan()
+    step = open.step()
     draft = none
-    return :decide(plan)
+    return step
   }
 
   match words {
@@ -99,8 +104,9 @@ fn read_line(line: [u8], number: Int, edit draft: Draft?) -> Step? {
     ["reading", sensor, value, "taken", when] =>
       :reading(read_name(sensor), read_value(value), read_time(when))
     ["cleanup", span] => :cleanup(read_span(span))
-    ["decide", name] => {
-      draft = Draft { line: number, name: read_name(name) }
+    ["decide" | "watch", name] => {
+      block: Block = if words[0] == "watch" { :watch } else { :decide }
+      draft = Draft { line: number, block, name: read_name(name) }
       none
     }
     else => fail invalid("expected {step_form(words[0])}")
@@ -113,17 +119,20 @@ table step_form(word: Str) -> Str {
   "reading" => "`reading SENSOR VALUE` or `reading SENSOR VALUE taken TIME`"
   "cleanup" => "`cleanup DURATION`"
   "decide"  => "`decide NAME`"
-  else      => "at, wait, reading, decide or cleanup"
+  "watch"   => "`watch NAME`"
+  else      => "at, wait, reading, decide, watch or cleanup"
 }
 
-table clause_form(word: Str) -> Str {
-  "need"      => "`need SENSOR within DURATION`"
-  "apart"     => "`apart DURATION`"
-  "takes"     => "`takes DURATION`"
-  "timeout"   => "`timeout DURATION`"
-  "if"        => "`if SENSOR < VALUE and ... then ACTION`"
-  "otherwise" => "`otherwise ACTION`"
-  else        => "need, apart, takes, timeout, if, otherwise or end"
+table clause_form(block: Block, word: Str) -> Str {
+  _       | "need"      => "`need SENSOR within DURATION`"
+  _       | "apart"     => "`apart DURATION`"
+  _       | "takes"     => "`takes DURATION`"
+  _       | "timeout"   => "`timeout DURATION`"
+  _       | "if"        => "`if SENSOR < VALUE and ... then ACTION`"
+  _       | "otherwise" => "`otherwise ACTION`"
+  :decide | _           => "need, apart, takes, timeout, if, otherwise or end"
+  :watch  | "every"     => "`every DURATION`"
+  :watch  | _           => "need, apart, takes, timeout, if, otherwise, every or end"
 }
 
 fn Draft.add(edit self, words: [Str]) {
@@ -132,17 +141,19 @@ fn Draft.add(edit self, words: [Str]) {
       if @has_need(sensor) { fail invalid("{sensor} is already needed") }
       @needs.push(Need { sensor: read_name(sensor), max_age: read_span(age) })
     }
-    ["apart", span] => set_once(edit @apart, "apart", read_span(span))
-    ["takes", span] => set_once(edit @takes, "takes", read_span(span))
-    ["timeout", span] => set_once(edit @timeout, "timeout", read_span(span))
-    ["otherwise", action] => set_once(edit @otherwise, "otherwise", read_name(action))
+    ["apart", span] => set_once(edit @apart, @block, "apart", read_span(span))
+    ["takes", span] => set_once(edit @takes, @block, "takes", read_span(span))
+    ["timeout", span] => set_once(edit @timeout, @block, "timeout", read_span(span))
+    ["otherwise", action] => set_once(edit @otherwise, @block, "otherwise", read_name(action))
     ["if", ..] => @rules.push(@read_rule(words[1..]))
-    else => fail invalid("expected {clause_form(words[0])}")
+    ["every", span] if @block is :watch =>
+      set_once(edit @period, @block, "every", read_period(span))
+    else => fail invalid("expected {clause_form(@block, words[0])}")
   }
 }
 
-fn set_once<T>(edit slot: T?, keyword: Str, take value: T) {
-  if slot is not none { fail invalid("this `decide` already has `{keyword}`") }
+fn set_once<T>(edit slot: T?, block: Block, keyword: Str, take value: T) {
+  if slot is not none { fail invalid("this `{block.name}` already has `{keyword}`") }
   slot = value
 }
 
@@ -152,7 +163,7 @@ fn Draft.read_rule(self, words: [Str]) -> Rule {
   var conditions = List<Condition>(), rest = words
   loop {
     [sensor, symbol, limit, "and" | "then", _, ..] =
-      rest else fail invalid("expected {clause_form("if")}")
+      rest else fail invalid("expected {clause_form(@block, "if")}")
     conditions.push(@read_condition(sensor, symbol, limit))
     if rest[3..] is ["then", action] { return Rule { action: read_name(action), conditions } }
     if rest[3] == "then" { fail invalid("an action is one word") }
@@ -170,20 +181,41 @@ fn Draft.read_condition(self, sensor: Str, symbol: Str, limit: Str) -> Condition
   Condition { sensor, comparison, limit: read_value(limit) }
 }
 
+fn Draft.step(self) -> Step {
+  match @block {
+    :decide => :decide(@plan())
+    :watch => :watch(@watch())
+  }
+}
+
 fn Draft.plan(self) -> Plan {
-  needs = Needs.of(@needs) else fail missing("need")
-  if needs.size > 1 and @apart is none { fail missing("apart") }
-  timeout = @timeout else fail missing("timeout")
-  otherwise = @otherwise else fail missing("otherwise")
+  needs = Needs.of(@needs) else fail @missing("need")
+  if needs.size > 1 and @apart is none { fail @missing("apart") }
+  timeout = @timeout else fail @missing("timeout")
+  otherwise = @otherwise else fail @missing("otherwise")
   takes = @takes else 0s
-  if takes > timeout { fail invalid("this `decide` takes longer than its timeout") }
+  if takes > timeout {
+    fail invalid("this `{@block.name}` takes longer than its timeout")
+  }
 
   demand = Demand { needs, max_apart: @apart else 0s }
   question = Question { name: @name, demand, policy: Policy { rules: @rules, otherwise } }
   Plan { question, takes, timeout }
 }
 
-fn missing(keyword: Str) -> Invalid { invalid("this `decide` has no {clause_form(keyword)}") }
+fn Draft.watch(self) -> Watch {
+  plan = @plan()
+  period = @period else fail @missing("every")
+  if period < plan.timeout {
+    fail invalid("this `watch` has an `every` that's below its timeout")
+  }
+
+  Watch { plan, period }
+}
+
+fn Draft.missing(self, keyword: Str) -> Invalid {
+  invalid("this `{@block.name}` has no {clause_form(@block, keyword)}")
+}
 
 // Names are printed as they are, so they can't hold what would control a terminal.
 fn read_name(word: Str) -> Text {
@@ -207,6 +239,10 @@ fn read_span(word: Str) -> Span {
   }
 
   fail invalid("expected a duration such as 0s, 500ms or 1h30m, but found {word}")
+}
+
+fn read_period(word: Str) -> Period {
+  Period.of(read_span(word)) else fail invalid("`every` has to be above zero")
 }
 
 fn read_value(word: Str) -> Value {

@@ -84,7 +84,7 @@ test "a duration is read exactly, however it's written, or is refused" (
 }
 
 test "a mistake in a step" {
-  expect mistake("\nsleep 5s\n") == "2: expected at, wait, reading, decide or cleanup"
+  expect mistake("\nsleep 5s\n") == "2: expected at, wait, reading, decide, watch or cleanup"
   expect mistake("wait 5 s\n") == "1: expected `wait DURATION`"
   expect mistake("wait -5s\n").starts_with("1: expected a duration")
   expect mistake("at 2027-01-07T18:00:00\n").starts_with("1: expected a time")
@@ -109,6 +109,32 @@ test "a mistake in a block" {
   expect with_edit("<=", "=<") == "7: expected <, <=, =, >= or >, but found =<"
   expect with_edit("then run", "then run now") == "7: an action is one word"
   expect with_edit(each("and", "run"), "") == "7: expected `if SENSOR < VALUE and ... then ACTION`"
+}
+
+fn watch_with(lines: Str) -> Text { block.replace("decide evening\n", "watch evening\n{lines}") }
+
+test "a watch has a decide's lines, and its `every` anywhere among them" {
+  [:decide(plan)] = steps(block) else panic("it's one block")
+  var lines = watch_with("").lines().map(line => "{line}\n")
+  lines.insert(each(1..lines.size), "every 2m\n")
+  expect steps(lines.join("")) == [:watch(Watch { plan, period: 2m })]
+}
+
+test "a mistake in a watch" {
+  expect mistake("watch\n") == "1: expected `watch NAME`"
+  expect mistake("watch a\nevery 1s\n") == "1: this `watch` has no `end`"
+  expect mistake("watch a\nend\n") == "2: this `watch` has no `need SENSOR within DURATION`"
+  expect mistake(watch_with("")) == "9: this `watch` has no `every DURATION`"
+  expect mistake(watch_with("every\n")) == "2: expected `every DURATION`"
+  expect mistake(watch_with("every 0s\n")) == "2: `every` has to be above zero"
+  expect mistake(watch_with("every 2m\nevery 2m\n")) == "3: this `watch` already has `every`"
+  expect mistake(watch_with("every 119.999999s\n"))
+    == "10: this `watch` has an `every` that's below its timeout"
+}
+
+test "a decide can't have a watch's lines" {
+  expect with_edit("takes 1.5s", "every 2m")
+    == "5: expected need, apart, takes, timeout, if, otherwise or end"
 }
 
 test "a name with a # in it is refused, and isn't cut short" {

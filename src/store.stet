@@ -46,6 +46,9 @@ pub type Refusal =
   | future_reading(now: Moment)
   | conflicting_reading
   | name_in_use(Text)
+  | already_watched(Text)
+  | too_many_rounds(watch: Text, limit: Int)
+  | round_out_of_range(watch: Text)
 
 Refusal is Shown {
   fn text(self) -> Text {
@@ -56,6 +59,9 @@ Refusal is Shown {
         "the clock is at {time.Timestamp.of(now)}, which is before this reading was taken"
       :conflicting_reading => "this sensor already has another value at that time"
       :name_in_use(name) => "there's already a decision named {name}"
+      :already_watched(name) => "there's already a running watch named {name}"
+      :too_many_rounds(watch, limit) => "that would begin over {limit} rounds of {watch}"
+      :round_out_of_range(watch) => "that would put the next round of {watch} past the year 9999"
     }
   }
 }

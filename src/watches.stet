@@ -1,0 +1,60 @@
+// The decisions that repeat, and when each one's next round begins.
+import time
+import ./engine { Plan }
+import ./store { Refusal }
+
+// The most rounds of one watch that a line of a script may begin.
+pub const max_rounds = 100_000
+
+pub type Period = Duration where it > 0s
+
+// A round has ended by the time that the next one begins.
+pub data Watch { plan: Plan, period: Period } where plan.timeout <= period
+
+pub data Running { watch: Watch, next_round: Moment }
+
+pub data Watches {
+  running: List<Running> = [],      // In the order in which they were last started.
+  rounds: Map<Text, Size> = Map(),  // How many have begun, for each name that was ever watched.
+}
+
+pub data Round { watch: Text, number: Int }
+
+// A script can't write a # in a name, so no `decide` has this one.
+pub fn Round.name(self) -> Text { "{@watch}#{@number}" }
+
+pub fn Running.name(self) -> Str { @watch.plan.question.name }
+
+pub fn Watches.is_running(self, name: Str) -> Bool { @running.any(one => one.name() == name) }
+
+// Fails unless every round up to the moment may begin.
+pub fn Watches.check_rounds_until(self, moment: Moment) {
+  for running in @running {
+    if moment < running.next_round { continue }
+    count = (moment - running.next_round) / running.watch.period + 1
+    if count > max_rounds { fail Refusal.too_many_rounds(running.name(), max_rounds) }
+    if (running.next_round + running.watch.period * count).ms() > time.max_millis {
+      fail Refusal.round_out_of_range(running.name())
+    }
+  }
+}
+
+// The watch goes last, and its first round is due at once.
+pub fn Watches.start(edit self, watch: Watch, now: Moment) {
+  name = watch.plan.question.name
+  if @is_running(name) { fail Refusal.already_watched(name) }
+  if (now + watch.period).ms() > time.max_millis { fail Refusal.round_out_of_range(name) }
+  @running.push(Running { watch, next_round: now })
+}
+
+// Counts the watch's next round as begun, and returns that round's plan.
+pub fn Watches.next_plan(edit self, index: Int) -> Plan {
+  edit running = @running[index]
+  running.next_round += running.watch.period
+  round = Round { watch: running.name(), number: (@rounds.get(running.name()) else 0) + 1 }
+  @rounds[round.watch] = round.number
+
+  var plan = running.watch.plan
+  plan.question.name = round.name()
+  plan
+}
