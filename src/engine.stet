@@ -17,6 +17,7 @@ pub type Step =
   | reading(sensor: Text, value: Value, taken: Moment?)
   | decide(Plan)
   | watch(Watch)
+  | unwatch(name: Text)
   | cleanup(max_age: Span)
 
 pub data Attempt { evidence: List<Reading>, ends: Moment }
@@ -221,6 +222,7 @@ pub fn Engine.apply(edit self, step: Step) {
       @receive(Reading { sensor, value, taken: taken else @store.now })
     :decide(plan) => @decide(plan)
     :watch(watch) => @watch(watch)
+    :unwatch(name) => @watches.stop(name)
     :cleanup(max_age) => @clean_up(max_age)
   }
 
@@ -242,7 +244,7 @@ spec fn Engine.refuses(self, step: Step) -> Bool {
     :decide(plan) => @store.decisions.has(plan.question.name)
       or (any open in @open { open.question.name == plan.question.name })
       or is_past_year_9999(@store.now + plan.timeout)
-    :watch(_) | :cleanup(_) => false
+    :watch(_) | :unwatch(_) | :cleanup(_) => false
   }
 }
 
@@ -252,7 +254,7 @@ spec fn Engine.clock_after(self, step: Step) -> Moment {
   match step {
     :at(moment) => moment
     :wait(span) => @store.now + span
-    :reading(_, _, _) | :decide(_) | :watch(_) | :cleanup(_) => @store.now
+    :reading(_, _, _) | :decide(_) | :watch(_) | :unwatch(_) | :cleanup(_) => @store.now
   }
 }
 
@@ -263,7 +265,7 @@ spec fn Engine.holds_after(self, step: Step, reading: Reading) -> Bool {
       or reading == Reading { sensor, value, taken: taken else @store.now }
     :cleanup(max_age) => is_held
       and (@store.now - reading.taken <= max_age or @store.cites(reading) or @may_need(reading))
-    :at(_) | :wait(_) | :decide(_) | :watch(_) => is_held
+    :at(_) | :wait(_) | :decide(_) | :watch(_) | :unwatch(_) => is_held
   }
 }
 
@@ -495,10 +497,15 @@ fn Engine.finish(edit self, index: Int, evidence: [Reading]) {
 }
 
 spec fn Engine.may_need(self, reading: Reading) -> Bool {
-  any transaction in @open {
-    any need in transaction.question.demand.needs {
-      need.sensor == reading.sensor and @store.now - reading.taken <= need.max_age
+  (any transaction in @open { is_fresh_for(transaction.question, reading, @store.now) })
+    or any running in @watches.running {
+      is_fresh_for(running.watch.plan.question, reading, @store.now)
     }
+}
+
+spec fn is_fresh_for(question: Question, reading: Reading, now: Moment) -> Bool {
+  any need in question.demand.needs {
+    need.sensor == reading.sensor and now - reading.taken <= need.max_age
   }
 }
 
@@ -510,7 +517,8 @@ fn Engine.clean_up(edit self, max_age: Span) {
   now = @store.now
   removed = @store.clean_up(
     max_age,
-    reading => @open.any(open => open.question.demand.could_use(reading, now)),
+    reading => @open.any(open => open.question.demand.could_use(reading, now))
+      or @watches.could_use(reading, now),
   )
   note(edit @events, @store.now, :cleaned(removed, @store.readings.count()))
 }

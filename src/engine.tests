@@ -139,3 +139,25 @@ test "a next round stays within the year 9999" {
   expect after([:at(last - 90s), watch("a"), :wait(60s)]).watches.running[0].next_round == last
   expect after([watch("a", 24h * 365 * 30_000)]) fails Refusal.round_out_of_range(_)
 }
+
+test "a stopped watch's open round runs to its end, and no more begin" {
+  expect story([watch("w"), :unwatch("w"), :wait(24h * 365)])
+    == ["0: w#1 waits", "30: w#1 times out"]
+}
+
+test "only a running watch can be stopped" {
+  expect after([decide("a"), :unwatch("a")]) fails Refusal.not_watched(_)
+  expect after([watch("a"), :unwatch("a"), :unwatch("a")]) fails Refusal.not_watched(_)
+}
+
+test "a restarted watch goes last, and its round numbers go on" {
+  (a, b, c) = (watch("a", timeout: 0s), watch("b", timeout: 0s), watch("c", timeout: 0s))
+  expect story([a, b, c, :unwatch("a"), a, :wait(30s)]).filter(line => line.ends_with("waits"))[3..]
+    == ["0: a#2 waits", "30: b#2 waits", "30: c#2 waits", "30: a#3 waits"]
+}
+
+test "cleanup keeps what's fresh enough for a running watch, even between rounds" {
+  steps: List<Step> = [watch("w", 1h, timeout: 0s), sample("battery"), sample("load"), :wait(10s)]
+  expect story(steps + [:cleanup(0s), :wait(1us), :cleanup(0s), :unwatch("w"), :cleanup(0s)])[2..]
+    == ["10: 0 removed, 2 kept", "10: 1 removed, 1 kept", "10: 1 removed, 0 kept"]
+}

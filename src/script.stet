@@ -104,6 +104,7 @@ fn read_line(line: [u8], number: Int, edit draft: Draft?) -> Step? {
     ["reading", sensor, value, "taken", when] =>
       :reading(read_name(sensor), read_value(value), read_time(when))
     ["cleanup", span] => :cleanup(read_span(span))
+    ["unwatch", name] => :unwatch(read_name(name))
     ["decide" | "watch", name] => {
       block: Block = if words[0] == "watch" { :watch } else { :decide }
       draft = Draft { line: number, block, name: read_name(name) }
@@ -120,7 +121,8 @@ table step_form(word: Str) -> Str {
   "cleanup" => "`cleanup DURATION`"
   "decide"  => "`decide NAME`"
   "watch"   => "`watch NAME`"
-  else      => "at, wait, reading, decide, watch or cleanup"
+  "unwatch" => "`unwatch NAME`"
+  else      => "at, wait, reading, decide, watch, unwatch or cleanup"
 }
 
 table clause_form(block: Block, word: Str) -> Str {

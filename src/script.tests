@@ -84,7 +84,8 @@ test "a duration is read exactly, however it's written, or is refused" (
 }
 
 test "a mistake in a step" {
-  expect mistake("\nsleep 5s\n") == "2: expected at, wait, reading, decide, watch or cleanup"
+  expect mistake("\nsleep 5s\n")
+    == "2: expected at, wait, reading, decide, watch, unwatch or cleanup"
   expect mistake("wait 5 s\n") == "1: expected `wait DURATION`"
   expect mistake("wait -5s\n").starts_with("1: expected a duration")
   expect mistake("at 2027-01-07T18:00:00\n").starts_with("1: expected a time")
@@ -122,6 +123,7 @@ test "a watch has a decide's lines, and its `every` anywhere among them" {
 
 test "a mistake in a watch" {
   expect mistake("watch\n") == "1: expected `watch NAME`"
+  expect mistake("unwatch a b\n") == "1: expected `unwatch NAME`"
   expect mistake("watch a\nevery 1s\n") == "1: this `watch` has no `end`"
   expect mistake("watch a\nend\n") == "2: this `watch` has no `need SENSOR within DURATION`"
   expect mistake(watch_with("")) == "9: this `watch` has no `every DURATION`"

@@ -47,6 +47,7 @@ pub type Refusal =
   | conflicting_reading
   | name_in_use(Text)
   | already_watched(Text)
+  | not_watched(Text)
   | too_many_rounds(watch: Text, limit: Int)
   | round_out_of_range(watch: Text)
 
@@ -60,6 +61,7 @@ Refusal is Shown {
       :conflicting_reading => "this sensor already has another value at that time"
       :name_in_use(name) => "there's already a decision named {name}"
       :already_watched(name) => "there's already a running watch named {name}"
+      :not_watched(name) => "there's no running watch named {name}"
       :too_many_rounds(watch, limit) => "that would begin over {limit} rounds of {watch}"
       :round_out_of_range(watch) => "that would put the next round of {watch} past the year 9999"
     }

@@ -1,6 +1,7 @@
 // The decisions that repeat, and when each one's next round begins.
 import time
 import ./engine { Plan }
+import ./readings { Reading }
 import ./store { Refusal }
 
 // The most rounds of one watch that a line of a script may begin.
@@ -25,7 +26,11 @@ pub fn Round.name(self) -> Text { "{@watch}#{@number}" }
 
 pub fn Running.name(self) -> Str { @watch.plan.question.name }
 
-pub fn Watches.is_running(self, name: Str) -> Bool { @running.any(one => one.name() == name) }
+fn Watches.is_running(self, name: Str) -> Bool { @running.any(one => one.name() == name) }
+
+pub fn Watches.could_use(self, reading: Reading, now: Moment) -> Bool {
+  @running.any(running => running.watch.plan.question.demand.could_use(reading, now))
+}
 
 // Fails unless every round up to the moment may begin.
 pub fn Watches.check_rounds_until(self, moment: Moment) {
@@ -45,6 +50,11 @@ pub fn Watches.start(edit self, watch: Watch, now: Moment) {
   if @is_running(name) { fail Refusal.already_watched(name) }
   if (now + watch.period).ms() > time.max_millis { fail Refusal.round_out_of_range(name) }
   @running.push(Running { watch, next_round: now })
+}
+
+pub fn Watches.stop(edit self, name: Str) {
+  if not @is_running(name) { fail Refusal.not_watched(name) }
+  @running.retain(running => running.name() != name)
 }
 
 // Counts the watch's next round as begun, and returns that round's plan.
