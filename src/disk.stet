@@ -2,11 +2,13 @@
 //
 //     readings-N   a log with a batch of readings for each run
 //     decisions    a log with a batch of decisions for each run
-//     manifest     the clock, the open transactions, the watches, and how much of each log counts
+//     manifest     the clock, the open transactions, the watches and their switches, and how much
+//                  of each log is committed
 //
 // A run adds to the logs and then replaces the manifest, which commits all of its work at once. If
 // a cleanup has removed readings, the rest go in a new log. N takes turns at being 0 and 1, so that
-// every other name in the folder is safe for the user's own files.
+// every other name in the folder is safe for the user's own files. That's also why the switches
+// have no log of their own.
 import bytes { Anywhere, Bytes }
 import crc
 import io
@@ -14,6 +16,7 @@ import ./engine { Engine, Event, Transaction }
 import ./logs { Extent }
 import ./readings { Reading, Readings }
 import ./store { Decision, Store }
+import ./switches { Switch, Switches }
 import ./watches { Watches }
 
 pub data Damaged { file: Text }
@@ -25,6 +28,7 @@ data Manifest {
   readings: Extent = Extent {},
   decisions: Extent = Extent {},
   watches: Watches = Watches {},
+  switches: List<Switch> = [],
 }
 
 Manifest is Bytes { is_saved = true }
@@ -114,7 +118,8 @@ fn load(folder: Path, manifest: Manifest) -> Engine {
   }
 
   decisions = read_log<Decision>(folder, decisions_name, manifest.decisions)
-  store = Store.restore(manifest.now, readings, decisions)
+  switches = Switches.restore(manifest.switches) else fail Damaged { file: manifest_name }
+  store = Store.restore(manifest.now, readings, decisions, switches)
     else fail Damaged { file: decisions_name }
   Engine.resume(store, manifest.open, manifest.watches) else fail Damaged { file: manifest_name }
 }
@@ -143,7 +148,14 @@ fn write_logs(folder: Path, saved: Manifest, engine: Engine) -> Manifest {
   }
 
   changes = engine.changes()
-  var next = Manifest { ..saved, now: engine.store.now, open: engine.open, watches: engine.watches }
+  var next = Manifest {
+    ..saved,
+    now: engine.store.now,
+    open: engine.open,
+    watches: engine.watches,
+    switches: engine.store.switches.all,
+  }
+
   if changes.replaces_readings {
     next.generation = saved.other_generation()
     next.readings = Extent {}

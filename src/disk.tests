@@ -8,11 +8,17 @@ with Fs, Disk, FileInfo, FileControl = FakeDisk.new()
 const evidence: List<Reading> = [reading("battery", 95), reading("load", 100)]
 
 // The clock is at second 100.
-fn forge(readings: List<Reading>, decisions: List<Decision> = [], open: List<Transaction> = []) {
+fn forge(
+  readings: List<Reading>,
+  decisions: List<Decision> = [],
+  open: List<Transaction> = [],
+  switches: List<Switch> = [],
+) {
   io.make_folders("home")
   write_manifest("home", Manifest {
     now: second(100),
     open,
+    switches,
     readings: append_batch("home", "readings-0", Extent {}, readings),
     decisions: append_batch("home", "decisions", Extent {}, decisions),
   })
@@ -45,6 +51,25 @@ test "a saved transaction that's overdue, is there twice or has lost a reading i
   }
 
   expect inspect("home") fails Damaged { file: "manifest" }
+}
+
+test "a saved switch that breaks a hold, or doesn't match its decision, is damage" {
+  decision = Decision { question: question("a#1"), committed: second(100), evidence, action: "run" }
+  good = Switch { watch: "a", at: second(100), action: "run", hold: 1s, cause: :decision("a#1") }
+  forge(evidence, [decision], switches: [good])
+  expect inspect("home").store.switches.all == [good]
+
+  forge(evidence, [decision], switches: [good, Switch { ..good, action: "rest" }])
+  expect inspect("home") fails Damaged { file: "manifest" }
+
+  forge(evidence, [decision], switches: [
+    each(
+      Switch { ..good, at: second(99) },
+      Switch { ..good, action: "rest" },
+      Switch { ..good, cause: :decision("a#2") },
+    ),
+  ])
+  expect inspect("home") fails Damaged { file: "decisions" }
 }
 
 test "a store whose log has a higher number is still read, and cleaned up" {

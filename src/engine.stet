@@ -7,6 +7,7 @@ import time
 import ./demand { Span }
 import ./readings { Reading, Value }
 import ./store { Decision, Question, Refusal, Store }
+import ./switches { Switch }
 import ./watches { Watch, Watches }
 
 pub data Plan { question: Question, takes: Span, timeout: Span }
@@ -32,6 +33,8 @@ pub type Happening =
   | expired(name: Text, readings: List<Reading>)
   | committed(Decision)
   | timed_out(name: Text)
+  | switched(Switch)
+  | holds(watch: Text, action: Text)
   | cleaned(removed: Int, kept: Int)
 
 pub data Event { at: Moment, happening: Happening }
@@ -296,7 +299,12 @@ pub fn Engine.changes(self) -> Changes {
       :stored(reading) => readings.push(reading)
       :committed(decision) => decisions.push(decision)
       :cleaned(removed, _) => if removed > 0 { replaces_readings = true }
-      :waiting(_) | :picked(_, _) | :expired(_, _) | :timed_out(_) => {}
+      :waiting(_)
+        | :picked(_, _)
+        | :expired(_, _)
+        | :timed_out(_)
+        | :switched(_)
+        | :holds(_, _) => {}
     }
   }
 
@@ -485,6 +493,7 @@ fn Engine.finish(edit self, index: Int, evidence: [Reading]) {
   if @store.commit(question, evidence) is some(decision) {
     _ = @open.remove(index)
     note(edit @events, @store.now, :committed(decision))
+    if @watches.after_commit(decision) is some(switch) { @call_for(switch) }
     return
   }
 
@@ -494,6 +503,14 @@ fn Engine.finish(edit self, index: Int, evidence: [Reading]) {
   note(edit @events, @store.now, :expired(question.name, expired))
   @open[index].attempt = none
   @pick_or_wait(index)
+}
+
+fn Engine.call_for(edit self, switch: Switch) {
+  match @store.call_for(switch) {
+    :already_in_force => {}
+    :holds(action) => note(edit @events, @store.now, :holds(switch.watch, action))
+    :switched => note(edit @events, @store.now, :switched(switch))
+  }
 }
 
 spec fn Engine.may_need(self, reading: Reading) -> Bool {

@@ -22,6 +22,8 @@ fn story(steps: [Step]) -> List<Text> {
       :expired(name, readings) => "{name} loses {seconds(readings)}"
       :committed(decision) => "{decision.question.name} commits {seconds(decision.evidence)}"
       :timed_out(name) => "{name} times out"
+      :switched(switch) => "{switch.watch} switches to {switch.action}"
+      :holds(name, action) => "{name} holds {action}"
       :cleaned(removed, kept) => "{removed} removed, {kept} kept"
     }
 
@@ -110,6 +112,7 @@ test "a round begins at once, and then after the timeouts and before the lines o
     "30: w#2 waits",
     "30: w#2 picks [30, 30]",
     "30: w#2 commits [30, 30]",
+    "30: w switches to run",
   ]
 }
 
@@ -160,4 +163,16 @@ test "cleanup keeps what's fresh enough for a running watch, even between rounds
   steps: List<Step> = [watch("w", 1h, timeout: 0s), sample("battery"), sample("load"), :wait(10s)]
   expect story(steps + [:cleanup(0s), :wait(1us), :cleanup(0s), :unwatch("w"), :cleanup(0s)])[2..]
     == ["10: 0 removed, 2 kept", "10: 1 removed, 1 kept", "10: 1 removed, 0 kept"]
+}
+
+test "only a running watch's own round calls for an action" {
+  ready: List<Step> = [sample("battery"), sample("load")]
+  stopped: List<Step> = [watch("w", takes: 1s), :unwatch("w")]
+  expect story(ready + stopped + [:wait(1s)]).last() == "1: w#1 commits [0, 0]"
+  expect story(ready + stopped + [watch("w", takes: 2s), decide("w"), :wait(2s)])[3..] == [
+    "0: w commits [0, 0]",
+    "1: w#1 commits [0, 0]",
+    "2: w#2 commits [0, 0]",
+    "2: w switches to run",
+  ]
 }

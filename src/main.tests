@@ -353,3 +353,16 @@ test "a store from before watches still opens, and can be given one" with scenar
     ]
   })
 }
+
+test "a hold outlasts the run and the watch that gave it" with scenarios {
+  with_tool(() => {
+    _ = run_script("reading grid 0\n" + watch_gen("every 1m\nhold run 61s\n"))
+    _ = run_script("wait 1s\nunwatch gen\nreading grid 220\n")
+    expect run_script(watch_gen("every 1m\n"))
+      .ends_with("gen#2 committed rest\n1970-01-01T00:00:01Z gen holds run\n")
+    expect run_command("status home").stdout
+      .ends_with("watch gen: run since 1970-01-01T00:00:00Z, next round 1970-01-01T00:01:01Z\n")
+    expect run_script("wait 1m\nreading grid 220\n")
+      .ends_with("1970-01-01T00:01:01Z gen switched to rest on gen#3\n")
+  })
+}

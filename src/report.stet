@@ -4,6 +4,7 @@ import ./engine { Engine, Event }
 import ./policy { Condition }
 import ./readings { Reading, Value }
 import ./store { Decision }
+import ./switches { Switch }
 
 // A reading that's stored prints nothing, since a script may have millions.
 pub fn event_line(event: Event) -> Text? {
@@ -14,11 +15,18 @@ pub fn event_line(event: Event) -> Text? {
     :expired(name, readings) => "{name} expired {with_ages(readings, event.at)}"
     :committed(decision) => "{decision.question.name} committed {decision.action}"
     :timed_out(name) => "{name} timed out"
+    :switched(switch) => return switch_line(switch)
+    :holds(watch, action) => "{watch} holds {action}"
     :cleaned(removed, kept) =>
       "cleanup removed {removed} {if removed == 1 { "reading" } else { "readings" }}, kept {kept}"
   }
 
   "{time_text(event.at)} {words}\n"
+}
+
+fn switch_line(switch: Switch) -> Text {
+  :decision(cause) = switch.cause
+  "{time_text(switch.at)} {switch.watch} switched to {switch.action} on {cause}\n"
 }
 
 pub fn reading_line(reading: Reading) -> Text {
@@ -67,9 +75,13 @@ pub fn status_lines(engine: Engine) -> List<Text> {
   }
 
   for running in engine.watches.running {
-    lines.push(
-      "watch {running.name()}: no action yet, next round {time_text(running.next_round)}\n"
-    )
+    state = if store.switches.in_force(running.name()) is some(switch) {
+      "{switch.action} since {time_text(switch.at)}"
+    } else {
+      "no action yet"
+    }
+
+    lines.push("watch {running.name()}: {state}, next round {time_text(running.next_round)}\n")
   }
 
   lines

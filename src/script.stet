@@ -26,6 +26,7 @@ type Draft {
   timeout: Span? = none,
   otherwise: Text? = none,
   period: Period? = none,
+  holds: Map<Text, Span> = Map(),
 }
 
 // A script that's cut off in the middle of a line is never whole.
@@ -134,7 +135,8 @@ table clause_form(block: Block, word: Str) -> Str {
   _       | "otherwise" => "`otherwise ACTION`"
   :decide | _           => "need, apart, takes, timeout, if, otherwise or end"
   :watch  | "every"     => "`every DURATION`"
-  :watch  | _           => "need, apart, takes, timeout, if, otherwise, every or end"
+  :watch  | "hold"      => "`hold ACTION DURATION`"
+  :watch  | _           => "need, apart, takes, timeout, if, otherwise, every, hold or end"
 }
 
 fn Draft.add(edit self, words: [Str]) {
@@ -150,6 +152,10 @@ fn Draft.add(edit self, words: [Str]) {
     ["if", ..] => @rules.push(@read_rule(words[1..]))
     ["every", span] if @block is :watch =>
       set_once(edit @period, @block, "every", read_period(span))
+    ["hold", action, span] if @block is :watch => {
+      if @holds.has(action) { fail invalid("{action} already has a `hold`") }
+      @holds[read_name(action)] = read_span(span)
+    }
     else => fail invalid("expected {clause_form(@block, words[0])}")
   }
 }
@@ -212,7 +218,17 @@ fn Draft.watch(self) -> Watch {
     fail invalid("this `watch` has an `every` that's below its timeout")
   }
 
-  Watch { plan, period }
+  for action, _ in @holds {
+    if not @can_give(action) {
+      fail invalid("this `watch` holds {action}, but never gives it")
+    }
+  }
+
+  Watch { plan, period, holds: @holds }
+}
+
+fn Draft.can_give(self, action: Text) -> Bool {
+  @rules.any(rule => rule.action == action) or @otherwise == action
 }
 
 fn Draft.missing(self, keyword: Str) -> Invalid {

@@ -134,8 +134,17 @@ test "a mistake in a watch" {
     == "10: this `watch` has an `every` that's below its timeout"
 }
 
+test "a watch may hold each action that it gives, once" {
+  expect steps(watch_with("hold rest 0s\nevery 2m\nhold run 15m\n")) is [:watch(watch)]
+    and watch.holds == Map.of_pairs([("rest", 0s), ("run", 15m)])
+  expect mistake(watch_with("hold run\n")) == "2: expected `hold ACTION DURATION`"
+  expect mistake(watch_with("hold run 1m\nhold run 1m\n")) == "3: run already has a `hold`"
+  expect mistake(watch_with("every 2m\nhold runn 15m\n"))
+    == "11: this `watch` holds runn, but never gives it"
+}
+
 test "a decide can't have a watch's lines" {
-  expect with_edit("takes 1.5s", "every 2m")
+  expect with_edit("takes 1.5s", each("every 2m", "hold run 1m"))
     == "5: expected need, apart, takes, timeout, if, otherwise or end"
 }
 

@@ -1,10 +1,11 @@
-// The clock, the readings and the committed decisions. Only this module can change them, so its
-// claims hold whatever the engine does.
+// The clock, the readings, the committed decisions and the switches. Only this module can change
+// them, so its claims hold whatever the engine does.
 import bytes { Bytes }
 import time
 import ./demand { Demand, Span }
 import ./policy { Policy }
 import ./readings { Reading, Readings }
+import ./switches { Answer, Switch, Switches }
 
 // What a transaction is to decide.
 pub data Question { name: Text, demand: Demand, policy: Policy }
@@ -16,6 +17,7 @@ pub type Store {
   pub readonly now: Moment,
   pub readonly readings: Readings,
   pub readonly decisions: Map<Text, Decision>,  // By name, in the order of their commits.
+  pub readonly switches: Switches = Switches.new(),
 }
   // No decision has committed on an expired reading, or on readings too far apart.
   claim every _, decision in @decisions {
@@ -79,8 +81,14 @@ spec fn Decision.is_justified(self, readings: Readings, now: Moment) -> Bool {
     and @question.policy.calls_for(@evidence, @action)
 }
 
-// Commits each saved decision again, and returns none unless they all come out the same.
-pub fn Store.restore(now: Moment, take readings: Readings, decisions: [Decision]) -> Store? {
+// Commits each saved decision again, and returns none unless they all come out the same, and
+// back the switches.
+pub fn Store.restore(
+  now: Moment,
+  take readings: Readings,
+  decisions: [Decision],
+  take switches: Switches = Switches.new(),
+) -> Store? {
   proved require readings.has_none_after(now)
   claim if result is some(store) {
     store.now == now
@@ -103,6 +111,8 @@ pub fn Store.restore(now: Moment, take readings: Readings, decisions: [Decision]
     }
   }
 
+  if not switches.all.all(switch => store.backs(switch)) { return none }
+  store.switches = switches
   store
 }
 
@@ -168,6 +178,16 @@ fn Store.commit_at(edit self, at: Moment, question: Question, evidence: [Reading
   decision = Decision { question, committed: at, evidence: copy evidence, action }
   @decisions[question.name] = decision
   decision
+}
+
+pub fn Store.call_for(edit self, switch: Switch) -> Answer { @switches.call_for(switch) }
+
+fn Store.backs(self, switch: Switch) -> Bool {
+  match switch.cause {
+    :decision(name) => @decisions.get(name) is some(decision)
+      and decision.committed == switch.at
+      and decision.action == switch.action
+  }
 }
 
 pub spec fn Store.cites(self, reading: Reading) -> Bool {

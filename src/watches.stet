@@ -1,8 +1,10 @@
-// The decisions that repeat, and when each one's next round begins.
+// The decisions that repeat: when each one's next round begins, and what a round's end calls for.
 import time
+import ./demand { Span }
 import ./engine { Plan }
 import ./readings { Reading }
-import ./store { Refusal }
+import ./store { Decision, Refusal }
+import ./switches { Cause, Switch }
 
 // The most rounds of one watch that a line of a script may begin.
 pub const max_rounds = 100_000
@@ -10,7 +12,8 @@ pub const max_rounds = 100_000
 pub type Period = Duration where it > 0s
 
 // A round has ended by the time that the next one begins.
-pub data Watch { plan: Plan, period: Period } where plan.timeout <= period
+pub data Watch { plan: Plan, period: Period, holds: Map<Text, Span> = Map() }
+  where plan.timeout <= period
 
 pub data Running { watch: Watch, next_round: Moment }
 
@@ -24,7 +27,14 @@ pub data Round { watch: Text, number: Int }
 // A script can't write a # in a name, so no `decide` has this one.
 pub fn Round.name(self) -> Text { "{@watch}#{@number}" }
 
+fn Round.from_name(name: Str) -> Round? {
+  (watch, some(digits)) = name.cut_last('#') else return none
+  Round { watch, number: try digits.to_int() }
+}
+
 pub fn Running.name(self) -> Str { @watch.plan.question.name }
+
+fn Watches.rounds_of(self, name: Str) -> Size { @rounds.get(name) else 0 }
 
 fn Watches.is_running(self, name: Str) -> Bool { @running.any(one => one.name() == name) }
 
@@ -59,12 +69,31 @@ pub fn Watches.stop(edit self, name: Str) {
 
 // Counts the watch's next round as begun, and returns that round's plan.
 pub fn Watches.next_plan(edit self, index: Int) -> Plan {
-  edit running = @running[index]
-  running.next_round += running.watch.period
-  round = Round { watch: running.name(), number: (@rounds.get(running.name()) else 0) + 1 }
+  @running[index].next_round += @running[index].watch.period
+  running = @running[index]
+  round = Round { watch: running.name(), number: @rounds_of(running.name()) + 1 }
   @rounds[round.watch] = round.number
 
   var plan = running.watch.plan
   plan.question.name = round.name()
   plan
+}
+
+// Finds the running watch that the transaction is a round of. A restart begins a round at once, so
+// any but the latest is left from before an `unwatch`.
+fn Watches.find_by_round(self, name: Str) -> Int? {
+  round = try Round.from_name(name)
+  if round.number != @rounds_of(round.watch) { return none }
+  @running.find_where(running => running.name() == round.watch)
+}
+
+// Returns the switch that the decision calls for, if it's a running watch's round.
+pub fn Watches.after_commit(self, decision: Decision) -> Switch? {
+  name = decision.question.name
+  index = try @find_by_round(name)
+  @running[index].switch_to(decision.action, decision.committed, :decision(name))
+}
+
+fn Running.switch_to(self, action: Str, at: Moment, cause: Cause) -> Switch {
+  Switch { watch: @name(), at, action, hold: @watch.holds.get(action) else 0s, cause }
 }
