@@ -479,7 +479,9 @@ fn Engine.time_out(edit self, index: Int) {
     and if @open[index].attempt is some(attempt) { @store.now < attempt.ends }
   claim @follows(old self)
 
-  note(edit @events, @store.now, :timed_out(@open.remove(index).question.name))
+  name = @open.remove(index).question.name
+  note(edit @events, @store.now, :timed_out(name))
+  if @watches.after_timeout(name, @store.now) is some(switch) { @call_for(switch) }
 }
 
 fn Engine.finish(edit self, index: Int, evidence: [Reading]) {

@@ -366,3 +366,32 @@ test "a hold outlasts the run and the watch that gave it" with scenarios {
       .ends_with("1970-01-01T00:01:01Z gen switched to rest on gen#3\n")
   })
 }
+
+// The lines about the action in force, with the hours, minutes and seconds of their times.
+fn actions(printed: Str) -> List<Text> {
+  printed.lines().filter(line => line.contains(" gen ")).map(line => line[11..].replace("Z", ""))
+}
+
+test "a fallback is called for at each timeout from its count on, but waits for a hold"
+    with scenarios {
+  script = "reading grid 0\n" + watch_gen("every 1m\nhold run 4m\nfallback rest after 2\n")
+  with_tool(() => {
+    expect actions(run_script(script + "wait 1h\n")) == [
+      "00:00:00 gen switched to run on gen#1",
+      "00:02:50 gen holds run",
+      "00:03:50 gen holds run",
+      "00:04:50 gen switched to rest on fallback",
+    ]
+    expect run_command("status home").stdout.lines()[2] == "decisions 1"
+  })
+}
+
+test "a commit or a restart makes timeouts count from zero, and a stopped watch's don't count"
+    with scenarios {
+  block = watch_gen("every 1m\nfallback idle after 2\n")
+  with_tool(() => {
+    expect actions(run_script(block + "wait 1m\nunwatch gen\n" + block + "wait 1m\n")).is_empty()
+    expect actions(run_script("reading grid 0\nwait 3m\n"))
+      == ["00:02:00 gen switched to run on gen#4", "00:04:50 gen switched to idle on fallback"]
+  })
+}

@@ -25,7 +25,11 @@ pub fn event_line(event: Event) -> Text? {
 }
 
 fn switch_line(switch: Switch) -> Text {
-  :decision(cause) = switch.cause
+  cause = match switch.cause {
+    :decision(name) => name
+    :fallback => "fallback"
+  }
+
   "{time_text(switch.at)} {switch.watch} switched to {switch.action} on {cause}\n"
 }
 

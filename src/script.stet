@@ -5,7 +5,7 @@ import ./engine { Plan, Step }
 import ./policy { Comparison, Condition, Policy, Rule }
 import ./readings { Value }
 import ./store { Question, Refusal }
-import ./watches { Period, Watch }
+import ./watches { Count, Fallback, Period, Watch }
 
 pub data Mistake { line: Int, message: Text }
 
@@ -27,6 +27,7 @@ type Draft {
   otherwise: Text? = none,
   period: Period? = none,
   holds: Map<Text, Span> = Map(),
+  fallback: Fallback? = none,
 }
 
 // A script that's cut off in the middle of a line is never whole.
@@ -136,7 +137,8 @@ table clause_form(block: Block, word: Str) -> Str {
   :decide | _           => "need, apart, takes, timeout, if, otherwise or end"
   :watch  | "every"     => "`every DURATION`"
   :watch  | "hold"      => "`hold ACTION DURATION`"
-  :watch  | _           => "need, apart, takes, timeout, if, otherwise, every, hold or end"
+  :watch  | "fallback"  => "`fallback ACTION after COUNT`"
+  :watch  | _           => "need, apart, takes, timeout, if, otherwise, every, hold, fallback or end"
 }
 
 fn Draft.add(edit self, words: [Str]) {
@@ -155,6 +157,10 @@ fn Draft.add(edit self, words: [Str]) {
     ["hold", action, span] if @block is :watch => {
       if @holds.has(action) { fail invalid("{action} already has a `hold`") }
       @holds[read_name(action)] = read_span(span)
+    }
+    ["fallback", action, "after", count] if @block is :watch => {
+      fallback = Fallback { action: read_name(action), after: read_count(count) }
+      set_once(edit @fallback, @block, "fallback", fallback)
     }
     else => fail invalid("expected {clause_form(@block, words[0])}")
   }
@@ -224,11 +230,11 @@ fn Draft.watch(self) -> Watch {
     }
   }
 
-  Watch { plan, period, holds: @holds }
+  Watch { plan, period, holds: @holds, fallback: @fallback }
 }
 
 fn Draft.can_give(self, action: Text) -> Bool {
-  @rules.any(rule => rule.action == action) or @otherwise == action
+  @rules.any(rule => rule.action == action) or @otherwise == action or @fallback?.action == action
 }
 
 fn Draft.missing(self, keyword: Str) -> Invalid {
@@ -261,6 +267,11 @@ fn read_span(word: Str) -> Span {
 
 fn read_period(word: Str) -> Period {
   Period.of(read_span(word)) else fail invalid("`every` has to be above zero")
+}
+
+fn read_count(word: Str) -> Count {
+  if word.parse_digits(10) is some(number) and Count.of(number) is some(count) { return count }
+  fail invalid("expected a count from 1 to 1000, but found {word}")
 }
 
 fn read_value(word: Str) -> Value {

@@ -143,8 +143,24 @@ test "a watch may hold each action that it gives, once" {
     == "11: this `watch` holds runn, but never gives it"
 }
 
+test "a watch may have one fallback, whose action may be held" {
+  after = each(1, 1000)
+  expect steps(watch_with("hold idle 1m\nfallback idle after {after}\nevery 2m\n"))
+      is [:watch(watch)]
+    and watch.fallback == Fallback { action: "idle", after }
+}
+
+test "a mistake in a fallback" {
+  count = each("0", "1001", "-1", "+1", "1.0", "99999999999999999999")
+  expect mistake(watch_with("fallback run after {count}\n"))
+    == "2: expected a count from 1 to 1000, but found {count}"
+  expect mistake(watch_with("fallback run 3\n")) == "2: expected `fallback ACTION after COUNT`"
+  expect mistake(watch_with("fallback run after 1\nfallback rest after 2\n"))
+    == "3: this `watch` already has `fallback`"
+}
+
 test "a decide can't have a watch's lines" {
-  expect with_edit("takes 1.5s", each("every 2m", "hold run 1m"))
+  expect with_edit("takes 1.5s", each("every 2m", "hold run 1m", "fallback run after 1"))
     == "5: expected need, apart, takes, timeout, if, otherwise or end"
 }
 

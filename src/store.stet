@@ -187,6 +187,7 @@ fn Store.backs(self, switch: Switch) -> Bool {
     :decision(name) => @decisions.get(name) is some(decision)
       and decision.committed == switch.at
       and decision.action == switch.action
+    :fallback => switch.at <= @now
   }
 }
 

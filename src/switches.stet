@@ -2,7 +2,7 @@
 // to the watch that gave it.
 import ./demand { Span }
 
-pub type Cause = decision(name: Text)
+pub type Cause = decision(name: Text) | fallback
 
 // The action is held for `hold` from the switch.
 pub data Switch { watch: Text, at: Moment, action: Text, hold: Span, cause: Cause }

@@ -10,12 +10,24 @@ import ./switches { Cause, Switch }
 pub const max_rounds = 100_000
 
 pub type Period = Duration where it > 0s
+pub type Count = Int where 1 <= it <= 1000
+
+// The action to call for after so many timeouts in a row.
+pub data Fallback { action: Text, after: Count }
 
 // A round has ended by the time that the next one begins.
-pub data Watch { plan: Plan, period: Period, holds: Map<Text, Span> = Map() }
-  where plan.timeout <= period
+pub data Watch {
+  plan: Plan,
+  period: Period,
+  holds: Map<Text, Span> = Map(),
+  fallback: Fallback? = none,
+} where plan.timeout <= period
 
-pub data Running { watch: Watch, next_round: Moment }
+pub data Running {
+  watch: Watch,
+  next_round: Moment,
+  timeouts: Size = 0,  // Since its last commit, or else since it was started.
+}
 
 pub data Watches {
   running: List<Running> = [],      // In the order in which they were last started.
@@ -88,10 +100,21 @@ fn Watches.find_by_round(self, name: Str) -> Int? {
 }
 
 // Returns the switch that the decision calls for, if it's a running watch's round.
-pub fn Watches.after_commit(self, decision: Decision) -> Switch? {
+pub fn Watches.after_commit(edit self, decision: Decision) -> Switch? {
   name = decision.question.name
   index = try @find_by_round(name)
+  @running[index].timeouts = 0
   @running[index].switch_to(decision.action, decision.committed, :decision(name))
+}
+
+// Returns the switch to the fallback, if this is a running watch's round and that's now due.
+pub fn Watches.after_timeout(edit self, name: Str, now: Moment) -> Switch? {
+  index = try @find_by_round(name)
+  edit running = @running[index]
+  running.timeouts += 1
+  fallback = try running.watch.fallback
+  if running.timeouts < fallback.after { return none }
+  running.switch_to(fallback.action, now, :fallback)
 }
 
 fn Running.switch_to(self, action: Str, at: Moment, cause: Cause) -> Switch {
