@@ -11,11 +11,13 @@ type Command =
   | run(store: cli.File, script: cli.File?)  // run a script, or standard input, in a store's folder
   | decisions(store: cli.File, name: Text?)  // print the decisions with their evidence, or just one
   | readings(store: cli.File, sensor: Text?)  // print the stored readings, or one sensor's
+  | switches(store: cli.File, name: Text?)  // print the switches of action, or one watch's
   | status(store: cli.File)  // print the clock, the totals, the open transactions and the watches
 
 Command is cli.Cli
 
 type NoSuchDecision { name: Text }
+type NoSuchWatch { name: Text }
 type LostOutput { cause: io.Error }
 
 // Only `disk.change` writes, so a new command can't get around its order.
@@ -26,6 +28,7 @@ fn perform(command: Command) {
     :run(store, file) => run(store.path(), file)
     :decisions(store, name) => print_decisions(store.path(), name)
     :readings(store, sensor) => print_readings(store.path(), sensor)
+    :switches(store, name) => print_switches(store.path(), name)
     :status(store) => print_each(report.status_lines(disk.inspect(store.path())), line => line)
   }
 }
@@ -70,6 +73,15 @@ fn print_readings(folder: Path, only: Text?) {
   )
 }
 
+fn print_switches(folder: Path, only: Text?) {
+  engine = disk.inspect(folder)
+  if only is some(name) and not engine.watches.rounds.has(name) { fail NoSuchWatch { name } }
+  print_each(
+    engine.store.switches.all.filter(switch => only is none or only == switch.watch),
+    report.switch_line,
+  )
+}
+
 fn print_each<T>(items: [T], text: fn(T) -> Text) {
   for chunk in items.chunks(1000) {
     io.write_stdout(chunk.map(item => text(item)).join("")) catch cause {
@@ -88,6 +100,7 @@ fn main() -> u8 {
     return match failure {
       Mistake(mistake) => report_error(1, "line {mistake.line}: {mistake.message}")
       NoSuchDecision(unknown) => report_error(1, "no decision is named {unknown.name}")
+      NoSuchWatch(unknown) => report_error(1, "no watch has ever been named {unknown.name}")
       io.Error(cause) => report_error(2, "{cause}")
       Damaged(damage) => report_error(2, "the store's file {damage.file} is damaged or missing")
       LostOutput(lost) => report_error(3, "the work is done, but output was lost: {lost.cause}")

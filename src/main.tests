@@ -395,3 +395,178 @@ test "a commit or a restart makes timeouts count from zero, and a stopped watch'
       == ["00:02:00 gen switched to run on gen#4", "00:04:50 gen switched to idle on fallback"]
   })
 }
+
+test "a watch holds, falls back and is restarted, and each command then shows it" with scenarios {
+  with_tool(() => {
+    expect run_script("""
+      at 2027-01-07T19:00:00+01:00
+      reading grid 0
+      watch gen
+        need grid within 30s
+        timeout 50s
+        if grid < 180 then run
+        otherwise rest
+        every 1m
+        hold run 2m
+        fallback run after 2
+      end
+      wait 50s
+      reading grid 220
+      wait 1m
+      reading grid 221
+      wait 1m20s
+
+      """)
+      == """
+        2027-01-07T18:00:00Z gen#1 picked grid=0 (0s old)
+        2027-01-07T18:00:00Z gen#1 committed run
+        2027-01-07T18:00:00Z gen switched to run on gen#1
+        2027-01-07T18:01:00Z gen#2 picked grid=220 (10s old)
+        2027-01-07T18:01:00Z gen#2 committed rest
+        2027-01-07T18:01:00Z gen holds run
+        2027-01-07T18:02:00Z gen#3 picked grid=221 (10s old)
+        2027-01-07T18:02:00Z gen#3 committed rest
+        2027-01-07T18:02:00Z gen switched to rest on gen#3
+        2027-01-07T18:03:00Z gen#4 waiting
+
+        """
+
+    expect run_script("""
+      wait 2m
+      unwatch gen
+      watch gen
+        need grid within 30s
+        timeout 50s
+        if grid < 180 then run
+        otherwise rest
+        every 2m
+      end
+      reading grid 222
+
+      """)
+      == """
+        2027-01-07T18:03:50Z gen#4 timed out
+        2027-01-07T18:04:00Z gen#5 waiting
+        2027-01-07T18:04:50Z gen#5 timed out
+        2027-01-07T18:04:50Z gen switched to run on fallback
+        2027-01-07T18:05:00Z gen#6 waiting
+        2027-01-07T18:05:10Z gen#7 waiting
+        2027-01-07T18:05:10Z gen#6 picked grid=222 (0s old)
+        2027-01-07T18:05:10Z gen#7 picked grid=222 (0s old)
+        2027-01-07T18:05:10Z gen#6 committed rest
+        2027-01-07T18:05:10Z gen#7 committed rest
+        2027-01-07T18:05:10Z gen holds run
+
+        """
+
+    expect run_command("switches home gen").stdout == """
+      2027-01-07T18:00:00Z gen switched to run on gen#1
+      2027-01-07T18:02:00Z gen switched to rest on gen#3
+      2027-01-07T18:04:50Z gen switched to run on fallback
+
+      """
+
+    expect run_command("status home").stdout == """
+      clock 2027-01-07T18:05:10Z
+      readings 4
+      decisions 5
+      watch gen: run since 2027-01-07T18:04:50Z, next round 2027-01-07T18:07:10Z
+
+      """
+
+    expect run_command("decisions home gen#2").stdout == """
+      gen#2: rest, committed 2027-01-07T18:01:00Z
+        grid 220 taken 2027-01-07T18:00:50Z, 10s old, limit 30s
+        0s apart, limit 0s
+        if grid < 180 then run
+        otherwise rest
+
+      """
+  })
+}
+
+test "two watches take turns, and cleanup keeps what a running one could use" with scenarios {
+  with_tool(() => {
+    expect run_script("""
+      at 2027-01-07T19:00:00+01:00
+      watch pump
+        every 10s
+        need tank within 5s
+        timeout 10s
+        otherwise off
+      end
+      reading load 900
+      watch fan
+        every 10s
+        need load within 8s
+        timeout 0s
+        otherwise spin
+      end
+      wait 1s
+      reading load 950
+      reading solar 3
+      wait 4s
+      reading load 1000
+      wait 1s
+      cleanup 0s
+      wait 4s
+      reading tank 40
+      unwatch fan
+      cleanup 0s
+
+      """)
+      == """
+        2027-01-07T18:00:00Z pump#1 waiting
+        2027-01-07T18:00:00Z fan#1 picked load=900 (0s old)
+        2027-01-07T18:00:00Z fan#1 committed spin
+        2027-01-07T18:00:00Z fan switched to spin on fan#1
+        2027-01-07T18:00:06Z cleanup removed 1 reading, kept 3
+        2027-01-07T18:00:10Z pump#1 timed out
+        2027-01-07T18:00:10Z pump#2 waiting
+        2027-01-07T18:00:10Z fan#2 picked load=1000 (5s old)
+        2027-01-07T18:00:10Z fan#2 committed spin
+        2027-01-07T18:00:10Z pump#2 picked tank=40 (0s old)
+        2027-01-07T18:00:10Z pump#2 committed off
+        2027-01-07T18:00:10Z pump switched to off on pump#2
+        2027-01-07T18:00:10Z cleanup removed 1 reading, kept 3
+
+        """
+  })
+}
+
+test "a hold for an action that the watch never gives is a mistake" with scenarios {
+  input = "at 2027-01-07T19:00:00+01:00\n" + watch_gen("every 1m\nhold runn 15m\n")
+  with_tool(() => {
+    expect run_command("run home", input: input) == CommandResult {
+      exit_code: 1,
+      stderr: "fresh: line 9: this `watch` holds runn, but never gives it\n",
+    }
+  })
+}
+
+test "switches are printed for all watches or one, even one that has stopped" with scenarios {
+  block = watch_gen("every 1m\n")
+  (gen, fan) = ("gen switched to run on gen#1\n", "fan switched to run on fan#1\n")
+  with_tool(() => {
+    _ = run_script(
+      block.replace("gen", "idle") + "unwatch idle\nreading grid 0\n" + decide("d", "grid")
+    )
+    _ = run_script(block + block.replace("gen", "fan") + "unwatch gen\n")
+    expect run_command("switches home")
+      == CommandResult { stdout: "1970-01-01T00:00:00Z {gen}1970-01-01T00:00:00Z {fan}" }
+    expect run_command("switches home gen")
+      == CommandResult { stdout: "1970-01-01T00:00:00Z {gen}" }
+    expect run_command("switches home idle") == CommandResult {}
+    expect run_command("switches home d")
+      == CommandResult { exit_code: 1, stderr: "fresh: no watch has ever been named d\n" }
+  })
+}
+
+test "a watch leaves alone a file of the user's that's named switches" with scenarios {
+  with_tool(() => {
+    _ = run_script("reading grid 0\n")
+    write_file("home/switches", "mine")
+    expect run_script(watch_gen("every 1m\n")).contains("switched")
+    expect read_file_bytes("home/switches") == "mine".bytes
+  })
+}

@@ -24,7 +24,7 @@ pub fn event_line(event: Event) -> Text? {
   "{time_text(event.at)} {words}\n"
 }
 
-fn switch_line(switch: Switch) -> Text {
+pub fn switch_line(switch: Switch) -> Text {
   cause = match switch.cause {
     :decision(name) => name
     :fallback => "fallback"
