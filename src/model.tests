@@ -14,6 +14,7 @@ import ./script
 // There are few of each, so that steps often meet.
 const sensors: List<Text> = ["battery", "grid", "load"]
 const names: List<Text> = List.filled_by(12, n => "job{n}")
+const watch_names: List<Text> = ["gen", "job0"]
 const symbols: List<Text> = ["<", "<=", "=", ">=", ">"]
 const ticks: List<Duration> = [1us, 300ms, 1s]
 
@@ -35,7 +36,20 @@ data Job {
   deadline: Int,
   set: List<Sample>? = none,
   ends: Int = 0,
+  watch: Text? = none,  // The watch that it's a round of, until that is stopped.
 }
+
+// A running watch. Its job has the watch's name, and the deadline of its first round.
+data Repeat {
+  job: Job,
+  started: Int,
+  period: Int,
+  holds: List<(Text, Int)>,
+  fallback: (Text, Int)?,
+  have_timed_out: List<Bool> = [],  // For each of its rounds that has ended.
+}
+
+data Change { watch: Text, at: Int, action: Text, held_until: Int, line: Text }
 
 type Model {
   tick: Duration,
@@ -43,6 +57,9 @@ type Model {
   samples: List<Sample> = [],
   open: List<Job> = [],
   committed: List<Job> = [],
+  running: List<Repeat> = [],
+  rounds: List<Text> = [],  // The watch of each round that has begun.
+  changes: List<Change> = [],
   printed: Text = "",
 }
 
@@ -114,12 +131,43 @@ fn Model.start(edit self, edit job: Job) {
   if job.set is none { @print("{job.name} waiting") }
 }
 
+fn Model.in_force(self, watch: Str) -> Change? {
+  @changes.last_where(change => change.watch == watch)
+}
+
+fn Model.call_for(edit self, repeat: Repeat, action: Text, cause: Text) {
+  watch = repeat.job.name
+  if @in_force(watch)?.action == action { return }
+  if @in_force(watch) is some(current) and @now < current.held_until {
+    @print("{watch} holds {current.action}")
+    return
+  }
+
+  held_until = @now + repeat.holds.filter(hold => hold.0 == action).sum(hold => hold.1)
+  line = "{@time(@now)} {watch} switched to {action} on {cause}\n"
+  @printed += line
+  @changes.push(Change { watch, at: @now, action, held_until, line })
+}
+
+// A job that has timed out has no action.
+fn Model.end_round(edit self, job: Job, action: Text?) {
+  index = @running.find_where(repeat => repeat.job.name == job.watch) else return
+  @running[index].have_timed_out.push(action is none)
+  repeat = @running[index]
+  if action is some(given) { @call_for(repeat, given, job.name) }
+  if repeat.fallback is some((fallback, count))
+      and repeat.have_timed_out.last_items(count) == List.filled(count, true) {
+    @call_for(repeat, fallback, "fallback")
+  }
+}
+
 // Returns whether the job is still open.
 fn Model.work_on(edit self, edit job: Job) -> Bool {
   if job.set is some(set) and job.ends == @now {
     if job.allows(set, @now) {
       @print("{job.name} committed {job.action(set)}")
       @committed.push(job)
+      @end_round(job, job.action(set))
       return false
     }
 
@@ -127,7 +175,11 @@ fn Model.work_on(edit self, edit job: Job) -> Bool {
     @start(edit job)
   }
 
-  if @now == job.deadline { @print("{job.name} timed out") }
+  if @now == job.deadline {
+    @print("{job.name} timed out")
+    @end_round(job, none)
+  }
+
   @now < job.deadline
 }
 
@@ -143,6 +195,23 @@ fn Model.settle(edit self) {
   }
 }
 
+fn Model.begin_round(edit self, repeat: Repeat) {
+  watch = repeat.job.name
+  @rounds.push(watch)
+  var job = Job {
+    ..repeat.job,
+    name: "{watch}#{@rounds.count(other => other == watch)}",
+    deadline: @now + repeat.job.deadline - repeat.started,
+    watch,
+  }
+
+  @start(edit job)
+  @open.push(job)
+  @settle()
+}
+
+fn Repeat.is_due(self, now: Int) -> Bool { (now - @started) % @period == 0 }
+
 fn Model.move_clock(edit self, edit rng: random.Rng) -> Move {
   count = rng.below(6) - 1
   if count < 0 {
@@ -152,6 +221,7 @@ fn Model.move_clock(edit self, edit rng: random.Rng) -> Move {
   for _ in 0..count {
     @now += 1
     @settle()
+    for repeat in @running.filter(one => one.is_due(@now)) { @begin_round(repeat) }
   }
 
   Move { lines: if rng.below(2) == 0 { "wait {@span(count)}\n" } else { "at {@time(@now)}\n" } }
@@ -181,13 +251,16 @@ fn Model.random_job(self, edit rng: random.Rng) -> Job {
   Job { name, wants, rules, apart, takes, deadline: @now + rng.below(15) }
 }
 
+fn Model.job_lines(self, job: Job) -> Text {
+  job.wants.map(want => "  need {want.sensor} within {@span(want.age)}\n").join("")
+    + "  apart {@span(job.apart)}\n  takes {@span(job.takes)}\n"
+    + "  timeout {@span(job.deadline - @now)}\n{job.rule_lines()}"
+}
+
 fn Model.decide(edit self, edit rng: random.Rng) -> Move {
   var job = @random_job(edit rng)
   timeout = job.deadline - @now
-  lines = "decide {job.name}\n"
-    + job.wants.map(want => "  need {want.sensor} within {@span(want.age)}\n").join("")
-    + "  apart {@span(job.apart)}\n  takes {@span(job.takes)}\n  timeout {@span(timeout)}\n"
-    + "{job.rule_lines()}end\n"
+  lines = "decide {job.name}\n{@job_lines(job)}end\n"
 
   is_refused = job.takes > timeout or (@open + @committed).any(other => other.name == job.name)
   if not is_refused {
@@ -198,11 +271,72 @@ fn Model.decide(edit self, edit rng: random.Rng) -> Move {
   Move { lines, is_refused }
 }
 
+// Mostly gives a good one, with short rounds.
+fn Model.random_repeat(self, edit rng: random.Rng) -> Repeat {
+  (name, timeout) = (watch_names[rng.below(watch_names.size)], rng.below(5))
+  job = Job {
+    ..@random_job(edit rng),
+    name,
+    takes: rng.below(timeout + 1),
+    deadline: @now + timeout,
+  }
+
+  actions: List<Text> = ["rest", "idle", "act0"]
+  fallback: (Text, Int)? = if rng.below(4) == 0 {
+    none
+  } else {
+    (actions[rng.below(3)], 1 + rng.below(3))
+  }
+
+  held =
+    actions.filter(action => rng.below(10) < if job.can_give(action, fallback) { 7 } else { 1 })
+  holds = held.map(action => (action, rng.below(12)))
+  Repeat { job, started: @now, period: max(timeout + rng.below(5) - 1, 0), holds, fallback }
+}
+
+fn Job.can_give(self, action: Text, fallback: (Text, Int)?) -> Bool {
+  @rule_lines().contains(" {action}\n") or (fallback is some((other, _)) and other == action)
+}
+
+fn Model.watch(edit self, edit rng: random.Rng) -> Move {
+  repeat = @random_repeat(edit rng)
+  var own_lines = repeat.holds.map(((action, span)) => "  hold {action} {@span(span)}")
+  own_lines.push("  every {@span(repeat.period)}")
+  if repeat.fallback is some((action, count)) {
+    own_lines.push("  fallback {action} after {count}")
+  }
+
+  var lines = @job_lines(repeat.job).lines().map(line => "{line}\n")
+  for line in own_lines { lines.insert(rng.below(lines.size + 1), "{line}\n") }
+
+  is_refused = repeat.period == 0
+    or @now + repeat.period < repeat.job.deadline
+    or repeat.holds.any(hold => not repeat.job.can_give(hold.0, repeat.fallback))
+    or @running.any(other => other.job.name == repeat.job.name)
+  if not is_refused {
+    @running.push(repeat)
+    @begin_round(repeat)
+  }
+
+  Move { lines: "watch {repeat.job.name}\n{lines.join("")}end\n", is_refused }
+}
+
+fn Model.unwatch(edit self, name: Text) -> Move {
+  is_refused = not @running.any(repeat => repeat.job.name == name)
+  @running.retain(repeat => repeat.job.name != name)
+  for edit job in @open {
+    if job.watch == name { job.watch = none }
+  }
+
+  Move { lines: "unwatch {name}\n", is_refused }
+}
+
 fn Model.clean_up(edit self, max_age: Int) -> Move {
   kept = @samples.filter(sample => {
     @now - sample.taken <= max_age
       or @committed.any(job => job.set is some(set) and set.has(sample))
       or @open.any(job => job.is_fresh(sample, @now))
+      or @running.any(repeat => repeat.job.is_fresh(sample, @now))
   })
 
   removed = @samples.size - kept.size
@@ -213,10 +347,12 @@ fn Model.clean_up(edit self, max_age: Int) -> Move {
 
 // Takes a random step. One that's refused leaves the model as it was.
 fn Model.step(edit self, edit rng: random.Rng) -> Move {
-  move = match rng.below(14) {
+  move = match rng.below(17) {
     0..=3 => @move_clock(edit rng)
     4..=9 => @read(edit rng)
     10..=11 => @decide(edit rng)
+    12..=13 => @watch(edit rng)
+    14 => @unwatch(watch_names[rng.below(watch_names.size)])
     else => @clean_up(rng.below(8))
   }
 
@@ -253,12 +389,22 @@ fn Model.decisions(self) -> Text {
   text
 }
 
+// What `fresh switches` prints.
+fn Model.switches(self) -> Text { @changes.map(change => change.line).join("") }
+
 // What `fresh status` prints.
 fn Model.status(self) -> Text {
   var text = "clock {@time(@now)}\nreadings {@samples.size}\ndecisions {@committed.size}\n"
   for job in @open {
     state = if job.set is some(set) { "working on {@ages(set)}" } else { "waiting" }
     text += "open {job.name}: {state}, times out {@time(job.deadline)}\n"
+  }
+
+  for repeat in @running {
+    var next = @now + 1
+    while not repeat.is_due(next) { next += 1 }
+    state = @in_force(repeat.job.name).map(change => "{change.action} since {@time(change.at)}")
+    text += "watch {repeat.job.name}: {state else "no action yet"}, next round {@time(next)}\n"
   }
 
   text
@@ -280,6 +426,7 @@ test "the engine agrees with the model after every step" (seed: u64) {
     expect report.status_lines(engine).join("") == model.status()
     expect engine.store.readings.all().map(report.reading_line).join("") == model.readings()
     expect engine.store.decisions.values().map(report.decision_text).join("") == model.decisions()
+    expect engine.store.switches.all.map(report.switch_line).join("") == model.switches()
   }
 }
 
@@ -300,11 +447,11 @@ fn Model.spoiled_script(edit self, edit rng: random.Rng) -> Text {
 }
 
 fn Model.contents(self) -> List<CommandResult> {
-  [@status(), @readings(), @decisions()].map(stdout => CommandResult { stdout })
+  [@status(), @readings(), @decisions(), @switches()].map(stdout => CommandResult { stdout })
 }
 
 fn saved_contents() -> List<CommandResult> {
-  ["status", "readings", "decisions"].map(command => run_command("{command} home"))
+  ["status", "readings", "decisions", "switches"].map(command => run_command("{command} home"))
 }
 
 fn run_valid_script(edit model: Model, edit rng: random.Rng) {
@@ -329,6 +476,19 @@ test "each run leaves in the files what the model has, and one with a mistake le
       if rng.below(3) == 0 { power_loss() }
       expect saved_contents() == model.contents()
     }
+  })
+}
+
+test "a script gives the same answers in one run as with a run for each step" (seed: u64)
+    with scenarios {
+  var rng = random.new(seed)
+  var model = Model { tick: ticks[rng.below(ticks.size)] }
+  steps = List.filled_by(60, _ => model.step(edit rng)).filter(move => not move.is_refused)
+  scripts = steps.map(move => move.lines)
+  scenarios.run(main.main, autostart: false, () => {
+    runs: List<Text> = if each(true, false) { scripts } else { [scripts.join("")] }
+    expect runs.map(input => run_command("run home", input: input).stdout).join("") == model.printed
+    expect saved_contents() == model.contents()
   })
 }
 
@@ -373,7 +533,7 @@ const own_files: List<Text> = ["manifest", "decisions", "readings-0", "readings-
 
 // A name that's like one of the store's own.
 fn similar_name(edit rng: random.Rng) -> Text {
-  stem = ["manifest", "decisions", "readings"][rng.below(3)]
+  stem = ["manifest", "decisions", "readings", "switches"][rng.below(4)]
   number = ["", "{rng.below(6)}", "0{rng.below(6)}", "{rng.below(100_000_000)}"][rng.below(4)]
   "{stem}{["-", "-", "."][rng.below(3)]}{number}{["", "", ".txt"][rng.below(3)]}"
 }
