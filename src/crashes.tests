@@ -36,6 +36,8 @@ fn with_scripts(scene: fn()) {
       ("append", append),
       ("compact", compact),
       ("solar", "reading solar 5\n"),
+      ("later", later),
+      ("stop", "unwatch gen\n"),
     ],
     scene,
   )
@@ -117,4 +119,50 @@ test "a cleanup can't take a log from a command that's about to read it" with sc
 
 test "two runs can make the same store at once" with scenarios {
   with_scripts(() => check_concurrent("run home earlier", "run home solar", reads: reads))
+}
+
+const watch = """
+  watch gen
+    need grid within 5s
+    timeout 1s
+    otherwise run
+    every 10s
+    hold run 15s
+    fallback rest after 1
+  end
+
+  """
+
+// It holds `run` once, and then falls back.
+const later = "at 2027-01-07T18:00:20Z\nwait 1s\n"
+
+const watch_reads: List<Text> = ["status home", "decisions home", "switches home"]
+
+fn with_watch(scene: fn()) {
+  with_store(() => {
+    expect run_command("run home", input: watch).stdout.contains("gen switched to run")
+    scene()
+  })
+}
+
+test "whatever fails, a script that switches an action is all or nothing" with scenarios {
+  with_watch(() => check_all_or_nothing("run home later", reads: watch_reads))
+}
+
+test "whatever fails, a switch that was printed lasts, and isn't made twice" with scenarios {
+  with_watch(() => {
+    told = simulate(() => run_command("run home later")).stdout.contains("switched to rest")
+    power_loss()
+    again = run_command("run home later")
+    expect not (told and again.exit_code == 0)
+    expect run_command("switches home").stdout.lines() == [
+      "2027-01-07T18:00:00Z gen switched to run on gen#1",
+      "2027-01-07T18:00:21Z gen switched to rest on fallback",
+    ]
+  })
+}
+
+test "two commands at once on a running watch act as if one ran after the other" with scenarios {
+  other = each("run home later", "run home stop", "switches home")
+  with_watch(() => check_concurrent("run home later", other, reads: watch_reads))
 }

@@ -42,3 +42,23 @@ awk 'BEGIN {
 }' | "$PROGRAM" run backward
 "$PROGRAM" status backward > out
 expect_line 'readings 1000000'
+
+watch='watch gen\nneed grid within 30s\ntimeout 50s\nif grid < 180 then run\notherwise rest\nevery 1m\n'
+
+# A hundred thousand rounds each switch the action.
+awk -v watch="$watch" 'BEGIN {
+  print "reading grid 0\n" watch "fallback idle after 1000\nend"
+  for (i = 1; i < 100000; i++) print "wait 1m\nreading grid " i % 2 * 220
+}' | "$PROGRAM" run flicker > out
+grep switched out > told
+[ "$(wc -l < told)" -eq 100000 ]
+
+# Then the sensor goes quiet for as many rounds as one line may begin.
+if echo 'wait 100001m' | "$PROGRAM" run flicker 2> out; then exit 1; fi
+expect_line 'fresh: line 1: that would begin over 100000 rounds of gen'
+echo 'wait 100000m' | "$PROGRAM" run flicker > out
+expect_line '1970-05-19T21:19:00Z gen#200000 waiting'
+grep switched out >> told
+"$PROGRAM" switches flicker gen | cmp - told
+"$PROGRAM" status flicker > out
+expect_line 'watch gen: idle since 1970-03-12T03:19:50Z, next round 1970-05-19T21:20:00Z'
