@@ -127,12 +127,16 @@ fn load(folder: Path, manifest: Manifest) -> Engine {
 // Returns the manifest that would commit what was written.
 fn write_logs(folder: Path, saved: Manifest, engine: Engine) -> Manifest {
   claim if succeeds {
-    result.now == engine.store.now and result.open == engine.open
+    result.now == engine.store.now
+      and result.open == engine.open
+      and identical(result.watches, engine.watches)
+      and result.switches == engine.store.switches.all
   }
 
   // Each log gets what has changed, and the manifest says how far it now goes.
   claim if succeeds {
-    last Engine.changes(engine) returned changes
+    last Engine.changes(asked) returned changes
+      and identical(asked, engine)
       and result.generation
         == (if changes.replaces_readings { saved.other_generation() } else { saved.generation })
       and append_batch<Reading>(

@@ -1,7 +1,8 @@
 // Files whose checksums are right, but which no run could have written.
 import system { FakeDisk }
-import ./engine { Attempt }
+import ./engine { Attempt, Plan }
 import ./samples { question, reading, second }
+import ./watches { Running, Watch }
 
 with Fs, Disk, FileInfo, FileControl = FakeDisk.new()
 
@@ -12,12 +13,14 @@ fn forge(
   readings: List<Reading>,
   decisions: List<Decision> = [],
   open: List<Transaction> = [],
+  watches: Watches = Watches {},
   switches: List<Switch> = [],
 ) {
   io.make_folders("home")
   write_manifest("home", Manifest {
     now: second(100),
     open,
+    watches,
     switches,
     readings: append_batch("home", "readings-0", Extent {}, readings),
     decisions: append_batch("home", "decisions", Extent {}, decisions),
@@ -56,13 +59,14 @@ test "a saved transaction that's overdue, is there twice or has lost a reading i
 test "a saved switch that breaks a hold, or doesn't match its decision, is damage" {
   decision = Decision { question: question("a#1"), committed: second(100), evidence, action: "run" }
   good = Switch { watch: "a", at: second(100), action: "run", hold: 1s, cause: :decision("a#1") }
-  forge(evidence, [decision], switches: [good])
+  watches = Watches { rounds: Map.of_pairs([("a", 1)]) }
+  forge(evidence, [decision], watches: watches, switches: [good])
   expect inspect("home").store.switches.all == [good]
 
-  forge(evidence, [decision], switches: [good, Switch { ..good, action: "rest" }])
+  forge(evidence, [decision], watches: watches, switches: [good, Switch { ..good, action: "rest" }])
   expect inspect("home") fails Damaged { file: "manifest" }
 
-  forge(evidence, [decision], switches: [
+  forge(evidence, [decision], watches: watches, switches: [
     each(
       Switch { ..good, at: second(99) },
       Switch { ..good, action: "rest" },
@@ -70,6 +74,26 @@ test "a saved switch that breaks a hold, or doesn't match its decision, is damag
     ),
   ])
   expect inspect("home") fails Damaged { file: "decisions" }
+}
+
+test "a saved watch that's overdue, or whose next round's name is taken, is damage" {
+  watch = Watch { plan: Plan { question: question("a"), takes: 0s, timeout: 5s }, period: 5s }
+  running = Running { watch, next_round: second(105) }
+  watches = Watches { running: [running], rounds: Map.of_pairs([("a", 1)]) }
+  forge(evidence, watches: watches)
+  expect inspect("home").watches == watches
+
+  next = question("a#2")
+  decision = Decision { question: next, committed: second(100), evidence, action: "run" }
+  waiting = Transaction { question: next, takes: 0s, deadline: second(105), attempt: none }
+  overdue = Watches { ..watches, running: [Running { ..running, next_round: second(99) }] }
+  match each(0..3) {
+    0 => forge(evidence, watches: overdue)
+    1 => forge(evidence, [decision], watches: watches)
+    else => forge([], open: [waiting], watches: watches)
+  }
+
+  expect inspect("home") fails Damaged { file: "manifest" }
 }
 
 test "a store whose log has a higher number is still read, and cleaned up" {

@@ -50,8 +50,10 @@ pub type Engine {
   pub readonly loaded: ProofOnly<Store>,  // The store before those events.
 }
   claim are_intact(@open, @store)
+  claim are_on_schedule(@watches, @open, @store)
   // The events tell how the store has changed, which matters because they decide what's saved.
   claim @store.decisions.values() == @loaded.decisions.values() + decisions_in(@events)
+  claim @store.switches.all == @loaded.switches.all + switches_in(@events)
   claim has_removals(@events) or every reading: Reading {
     @store.readings.holds(reading)
       == (@loaded.readings.holds(reading) or readings_in(@events).has(reading))
@@ -79,6 +81,10 @@ spec fn readings_in(events: [Event]) -> [Reading] {
 
 spec fn decisions_in(events: [Event]) -> [Decision] {
   events.flat_map(event => if event.happening is :committed(decision) { [decision] } else { [] })
+}
+
+spec fn switches_in(events: [Event]) -> [Switch] {
+  events.flat_map(event => if event.happening is :switched(switch) { [switch] } else { [] })
 }
 
 spec fn has_removals(events: [Event]) -> Bool {
@@ -164,17 +170,26 @@ spec fn Transaction.is_intact(self, store: Store) -> Bool {
     }
 }
 
+// No round is overdue, and the name of each one that's to come is free.
+spec fn are_on_schedule(watches: Watches, open: [Transaction], store: Store) -> Bool {
+  (every running in watches.running { store.now <= running.next_round })
+    and (every transaction in open { not watches.reserves(transaction.question.name) })
+    and every name, _ in store.decisions { not watches.reserves(name) }
+}
+
 // Returns none if the open transactions or the watches don't fit the store.
 pub fn Engine.resume(
   take store: Store,
   take open: List<Transaction>,
   take watches: Watches,
 ) -> Engine? {
-  claim (result is not none) == are_intact(old open, old store)
+  claim (result is not none)
+    == (are_intact(old open, old store) and are_on_schedule(old watches, old open, old store))
   claim if result is some(engine) {
     identical(engine.store, old store)
       and identical(engine.loaded, old store)
       and engine.open == old open
+      and identical(engine.watches, old watches)
       and engine.events.is_empty()
   }
 
@@ -189,6 +204,8 @@ pub fn Engine.resume(
   }
 
   if watches.running.any(running => running.next_round < store.now) { return none }
+  if open.any(transaction => watches.reserves(transaction.question.name)) { return none }
+  if store.decisions.any((name, _) => watches.reserves(name)) { return none }
   Engine { loaded: proof_only(store), store, open, watches }
 }
 
@@ -206,6 +223,13 @@ pub fn Engine.apply(edit self, step: Step) {
   claim if succeeds {
     every open in @open { @store.now < open.due() }
   }
+
+  claim if succeeds and step is :at(_) | :wait(_) {
+    every running in @watches.running { @store.now < running.next_round }
+  }
+
+  // A switch has only one way into the store, where it's proved to have a cause.
+  claim never uses Store.call_for except [Engine.call_for]
 
   claim if succeeds and step is :decide(plan) {
     @accounts_for(plan.question, old @store.now + plan.timeout)
@@ -233,6 +257,13 @@ pub fn Engine.apply(edit self, step: Step) {
   spec midway = self
   prove midway.has_best_sets_since(old self)
   prove midway.keeps_good_sets_of(old self)
+
+  // No round can take the name of a transaction that was open, even once that has timed out.
+  prove every transaction in (old self).open {
+    midway.accounts_for(transaction.question, transaction.deadline)
+      and not midway.watches.reserves(transaction.question.name)
+  }
+
   @run_until(@store.now)
   proof best_sets_carry_over(old self, midway, self)
   proof good_sets_carry_over(old self, midway, self)  // And likewise that no good set is dropped.
@@ -240,15 +271,22 @@ pub fn Engine.apply(edit self, step: Step) {
 
 spec fn Engine.refuses(self, step: Step) -> Bool {
   match step {
-    :at(moment) => moment < @store.now
-    :wait(span) => is_past_year_9999(@store.now + span)
+    :at(moment) => moment < @store.now or @watches.refuses_time(moment)
+    :wait(span) => is_past_year_9999(@store.now + span) or @watches.refuses_time(@store.now + span)
     :reading(sensor, value, taken) => (taken else @store.now) > @store.now
       or (@store.readings.value_at(sensor, taken else @store.now) is some(other) and other != value)
     :decide(plan) => @store.decisions.has(plan.question.name)
       or (any open in @open { open.question.name == plan.question.name })
       or is_past_year_9999(@store.now + plan.timeout)
-    :watch(_) | :unwatch(_) | :cleanup(_) => false
+    :watch(watch) =>
+      @is_watching(watch.plan.question.name) or is_past_year_9999(@store.now + watch.period)
+    :unwatch(name) => not @is_watching(name)
+    :cleanup(_) => false
   }
+}
+
+spec fn Engine.is_watching(self, name: Text) -> Bool {
+  any running in @watches.running { running.watch.plan.question.name == name }
 }
 
 spec fn is_past_year_9999(moment: Moment) -> Bool { moment.seconds() >= 253_402_300_800 }
@@ -275,6 +313,17 @@ spec fn Engine.holds_after(self, step: Step, reading: Reading) -> Bool {
 proof fn best_sets_carry_over(first: Engine, second: Engine, third: Engine) {
   require second.has_best_sets_since(first) and third.follows(second)
   claim third.has_best_sets_since(first)
+
+  // A set that was the best stays so, since time adds no rival.
+  prove every transaction in second.open {
+    if transaction.attempt is some(attempt) and not first.open.has(transaction) {
+      every later: Moment {
+        if second.store.now <= later {
+          transaction.question.demand.is_unbeaten(third.store.readings, attempt.evidence, later)
+        }
+      }
+    }
+  }
 }
 
 proof fn good_sets_carry_over(first: Engine, second: Engine, third: Engine) {
@@ -324,6 +373,8 @@ fn note(edit events: List<Event>, at: Moment, take happening: Happening) {
 }
 
 fn Engine.decide(edit self, plan: Plan) {
+  require not @watches.reserves(plan.question.name)  // A script can't write such a name.
+
   name = plan.question.name
   if @store.decisions.has(name) or @open.any(other => other.question.name == name) {
     fail Refusal.name_in_use(name)
@@ -333,21 +384,40 @@ fn Engine.decide(edit self, plan: Plan) {
 }
 
 fn Engine.watch(edit self, watch: Watch) {
+  claim fails == (old self).refuses(:watch(watch))
+  claim if fails { identical(self, old self) }
+  claim @follows(old self)
+
   @watches.start(watch, @store.now)
   @begin_round(@watches.running.size - 1)
 }
 
 fn Engine.begin_round(edit self, index: Int) {
+  claim @follows(old self) and @store.now == old @store.now
+
   plan = @watches.next_plan(index)
   @begin(plan, @store.now + plan.timeout)
 }
 
 fn Engine.begin(edit self, plan: Plan, deadline: Moment) {
+  proved require @store.now <= deadline
+    and not @store.decisions.has(plan.question.name)
+    and not @watches.reserves(plan.question.name)
+    and every open in @open { open.question.name != plan.question.name }
+
   @open.push(Transaction { question: plan.question, takes: plan.takes, deadline, attempt: none })
   @pick_or_wait(@open.size - 1)
 }
 
 fn Engine.receive(edit self, reading: Reading) {
+  claim fails == (old self).refuses(:reading(reading.sensor, reading.value, reading.taken))
+  claim if fails { identical(self, old self) }
+  claim if succeeds {
+    every other: Reading {
+      @store.readings.holds(other) == ((old @store).readings.holds(other) or other == reading)
+    }
+  }
+
   claim if (old self).waits_rightly() { @waits_rightly() }
   claim @has_best_sets_since(old self)
   claim @keeps_attempts_of(old self)
@@ -394,7 +464,7 @@ fn Engine.pick_or_wait(edit self, index: Int) {
   }
 }
 
-// What holds between two states if only time has passed, with its commits and timeouts.
+// What holds between two states if only time has passed, with its rounds, commits and timeouts.
 spec fn Engine.follows(self, before: Engine) -> Bool {
   identical(@store.readings, before.store.readings)
     and before.store.now <= @store.now
@@ -402,9 +472,14 @@ spec fn Engine.follows(self, before: Engine) -> Bool {
     and (if before.waits_rightly() { @waits_rightly() })
     and @has_best_sets_since(before)
     and @keeps_good_sets_of(before)
+    and (every name: Text {
+      if @watches.reserves(name) { before.watches.reserves(name) }
+    })
     and every question: Question {
       every deadline: Moment {
-        if before.accounts_for(question, deadline) { @accounts_for(question, deadline) }
+        if before.accounts_for(question, deadline) and not before.watches.reserves(question.name) {
+          @accounts_for(question, deadline)
+        }
       }
     }
 }
@@ -412,18 +487,37 @@ spec fn Engine.follows(self, before: Engine) -> Bool {
 // Stops the clock at each round on the way, which begins after all else that's due by then. Ties go
 // in the order of the running watches.
 fn Engine.advance(edit self, moment: Moment) {
+  claim fails == (moment < old @store.now or (old @watches).refuses_time(moment))
+  claim if fails { identical(self, old self) }
+  claim if succeeds {
+    @store.now == moment and every running in @watches.running { moment < running.next_round }
+  }
+
+  claim @follows(old self)
+
   @watches.check_rounds_until(moment)
   while @watches.running.find_min_by(running => running.next_round) is some(index)
       and @watches.running[index].next_round <= moment {
+    invariant if moment < old @store.now { identical(self, old self) } else { @store.now <= moment }
+    invariant @follows(old self)
+
+    spec previous = self
     @run_until(@watches.running[index].next_round)
+    proof follows_in_turn(old self, previous, self)
+
+    spec stopped = self
     @begin_round(index)
+    proof follows_in_turn(old self, stopped, self)
   }
 
+  spec settled = self
   @run_until(moment)
+  proof follows_in_turn(old self, settled, self)
 }
 
 // Stops the clock at each commit and deadline on the way. Ties go in the order of `open`.
 fn Engine.run_until(edit self, moment: Moment) {
+  proved require every running in @watches.running { moment <= running.next_round }
   claim fails == (moment < old @store.now)
   claim if fails { identical(self, old self) }
   claim if succeeds {
@@ -431,10 +525,12 @@ fn Engine.run_until(edit self, moment: Moment) {
   }
 
   claim @follows(old self)
+  claim @watches.has_schedule_of(old @watches)
 
   while @open.find_min_by(transaction => transaction.due()) is some(index)
       and @open[index].due() <= moment {
     invariant if moment < old @store.now { identical(self, old self) } else { @store.now <= moment }
+    invariant @watches.has_schedule_of(old @watches)
 
     // Each part of a pass follows the one before it, so the whole follows the start.
     invariant @follows(old self)
@@ -468,6 +564,7 @@ proof fn follows_in_turn(first: Engine, second: Engine, third: Engine) {
 
 fn Engine.set_clock(edit self, moment: Moment) {
   proved require every open in @open { moment <= open.due() }
+  proved require every running in @watches.running { moment <= running.next_round }
   claim @follows(old self)
 
   @store.set_clock(moment)
@@ -478,6 +575,7 @@ fn Engine.time_out(edit self, index: Int) {
     and @open[index].deadline == @store.now
     and if @open[index].attempt is some(attempt) { @store.now < attempt.ends }
   claim @follows(old self)
+  claim @watches.has_schedule_of(old @watches)
 
   name = @open.remove(index).question.name
   note(edit @events, @store.now, :timed_out(name))
@@ -490,6 +588,7 @@ fn Engine.finish(edit self, index: Int, evidence: [Reading]) {
     and attempt.evidence == evidence
     and attempt.ends == @store.now
   claim @follows(old self)
+  claim @watches.has_schedule_of(old @watches)
 
   question = @open[index].question
   if @store.commit(question, evidence) is some(decision) {
@@ -508,6 +607,9 @@ fn Engine.finish(edit self, index: Int, evidence: [Reading]) {
 }
 
 fn Engine.call_for(edit self, switch: Switch) {
+  // Every switch comes from a decision committed at this instant, or from a fallback that's due.
+  proved require switch.at == @store.now and @store.backs(switch) and @watches.calls_for(switch)
+
   match @store.call_for(switch) {
     :already_in_force => {}
     :holds(action) => note(edit @events, @store.now, :holds(switch.watch, action))

@@ -41,6 +41,23 @@ pub type Store {
   claim every method {
     every name, decision in (old self).decisions { @decisions.get(name) == decision }
   }
+  // A switch on a decision was made at the instant of its commit, and to its action.
+  claim every switch in @switches.all { is_backed(switch, @decisions.values(), @now) }
+  // No switch is ever changed or dropped.
+  claim every method {
+    @switches.all.first_items((old @switches).all.size) == (old @switches).all
+  }
+
+spec fn is_backed(switch: Switch, decisions: [Decision], now: Moment) -> Bool {
+  switch.at <= now
+    and if switch.cause is :decision(name) {
+      any decision in decisions {
+        decision.question.name == name
+          and decision.committed == switch.at
+          and decision.action == switch.action
+      }
+    }
+}
 
 pub type Refusal =
   | clock_goes_back(now: Moment)
@@ -94,12 +111,14 @@ pub fn Store.restore(
     store.now == now
       and identical(store.readings, old readings)
       and store.decisions.values() == decisions
+      and identical(store.switches, old switches)
   }
 
-  claim (result is not none) == every i, decision in decisions {
-    decision.is_justified(old readings, now)
-      and every j in 0..i { decisions[j].question.name != decision.question.name }
-  }
+  claim (result is not none)
+    == ((every i, decision in decisions {
+      decision.is_justified(old readings, now)
+        and every j in 0..i { decisions[j].question.name != decision.question.name }
+    }) and every switch in (old switches).all { is_backed(switch, decisions, now) })
 
   var store = Store { now, readings, decisions: Map() }
   for at, decision in decisions {
@@ -118,7 +137,8 @@ pub fn Store.restore(
 
 // Whatever the store has come to hold, loading it again isn't refused.
 pub proof fn every_store_can_be_restored(store: Store) {
-  claim Store.restore(store.now, store.readings, store.decisions.values()) is not none
+  claim Store.restore(store.now, store.readings, store.decisions.values(), store.switches)
+    is not none
 }
 
 pub fn Store.set_clock(edit self, now: Moment) {
@@ -180,9 +200,18 @@ fn Store.commit_at(edit self, at: Moment, question: Question, evidence: [Reading
   decision
 }
 
-pub fn Store.call_for(edit self, switch: Switch) -> Answer { @switches.call_for(switch) }
+pub fn Store.call_for(edit self, switch: Switch) -> Answer {
+  proved require switch.at == @now and @backs(switch)
+  claim (result is :switched) == switch.is_allowed_after((old @switches).all)
+  claim @switches.all
+    == if result is :switched { (old @switches).all + [switch] } else { (old @switches).all }
 
-fn Store.backs(self, switch: Switch) -> Bool {
+  @switches.call_for(switch)
+}
+
+pub fn Store.backs(self, switch: Switch) -> Bool {
+  claim result == is_backed(switch, @decisions.values(), @now)
+
   match switch.cause {
     :decision(name) => @decisions.get(name) is some(decision)
       and decision.committed == switch.at
