@@ -44,9 +44,9 @@ None.
   `need` line.
 - A name can't be used while it's open or once it has committed. A timeout is printed but not
   stored, and frees the name.
-- A `watch` has a `decide`'s lines and rules, and its own lines anywhere among them. `every` comes
-  exactly once, and is above zero and no less than the timeout. `fallback` comes at most once, with
-  a count from 1 to 1000 in plain digits.
+- A `watch` follows a `decide`'s rules, and its own lines may go anywhere among the others. `every`
+  comes exactly once, and is above zero and no less than the timeout. `fallback` comes at most once,
+  with a count from 1 to 1000 in plain digits.
 - `hold` comes at most once for each action, and only for one that an `if`, the `otherwise` or the
   `fallback` names. That's checked at the block's `end`. An action with no `hold` isn't held.
 - A later round begins as a `decide` would, after the commits and timeouts that are due at that time
