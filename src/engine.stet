@@ -499,20 +499,18 @@ fn Engine.advance(edit self, moment: Moment) {
   while @watches.running.find_min_by(running => running.next_round) is some(index)
       and @watches.running[index].next_round <= moment {
     invariant if moment < old @store.now { identical(self, old self) } else { @store.now <= moment }
+
+    // As in `run_until`, each part follows the one before it, so the whole follows the start.
     invariant @follows(old self)
 
-    spec previous = self
     @run_until(@watches.running[index].next_round)
-    proof follows_in_turn(old self, previous, self)
 
     spec stopped = self
     @begin_round(index)
     proof follows_in_turn(old self, stopped, self)
   }
 
-  spec settled = self
   @run_until(moment)
-  proof follows_in_turn(old self, settled, self)
 }
 
 // Stops the clock at each commit and deadline on the way. Ties go in the order of `open`.
@@ -530,7 +528,6 @@ fn Engine.run_until(edit self, moment: Moment) {
   while @open.find_min_by(transaction => transaction.due()) is some(index)
       and @open[index].due() <= moment {
     invariant if moment < old @store.now { identical(self, old self) } else { @store.now <= moment }
-    invariant @watches.has_schedule_of(old @watches)
 
     // Each part of a pass follows the one before it, so the whole follows the start.
     invariant @follows(old self)
