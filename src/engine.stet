@@ -247,6 +247,7 @@ pub fn Engine.apply(edit self, step: Step) {
     :wait(span) => @advance(@time_after(span))
     :reading(sensor, value, taken) =>
       @receive(Reading { sensor, value, taken: taken else @store.now })
+    // allow(slow-guard): it only looks through the one name for a #.
     :decide(plan) => @decide(plan)
     :watch(watch) => @watch(watch)
     :unwatch(name) => @watches.stop(name)
