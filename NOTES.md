@@ -1,14 +1,18 @@
 # Notes
 
 ## Open questions
-None.
+- What should happen to a false reading that a stored decision already cites? The ticket for
+  `cleanup SENSOR from TIME to TIME` removes all of a range, but rules 4 and 5 keep a decision's
+  evidence, and they win. So such a reading stays, and counts as kept. It's still listed, its value
+  can't be replaced, and a later decision can still pick it while it's fresh. To stop that, the
+  store would need a way to mark a reading as false while keeping it as evidence.
 
 ## Rules that must always hold
 1. No decision commits on an expired reading.
 2. No decision commits on readings that were taken too far apart.
 3. Among compatible sets, the engine picks one whose oldest reading is newest. It waits only if
    there is none.
-4. Cleanup never removes a reading that a stored decision cites.
+4. Cleanup, in either form, never removes a reading that a stored decision cites.
 5. A decision that I was told about is never lost or changed, and nor is its evidence, even if the
    power fails.
 6. A script takes effect completely or not at all.
@@ -20,6 +24,10 @@ None.
 10. Every switch comes from a decision committed at that instant, or from a fallback that's due,
     and one that I was told about is never lost or changed.
 11. Splitting a good script into several runs, between its steps, changes no answer.
+12. No decision commits on a reading that has been removed, in this run or a later one, unless I
+    store it again.
+13. A cleanup of a range never removes another sensor's reading, or one that was taken outside the
+    range.
 
 ## Other rules
 - The script moves the clock, and the machine's clock is never read. So a feed of live readings has
@@ -33,7 +41,7 @@ None.
 - Among sets with the same oldest reading, the one with the newest reading of every sensor wins.
   There is always exactly one such set.
 - A set is the best one when it's picked. Newer readings that arrive during the work don't replace
-  it, unless it expires.
+  it, unless it expires or a cleanup of a range removes one of its readings.
 - After a failed check at commit, the transaction searches again until its timeout.
 - What's due at a time happens before the script's lines at that time, in the order in which the
   transactions began. So a reading that arrives at a deadline is too late, though work that ends at
@@ -74,10 +82,16 @@ None.
 - A last line with no line ending isn't read at all, so it's reported as cut off whatever it holds.
   A mistake on an earlier line is reported instead. But what's only checked at a block's `end`, such
   as whether its name is free, isn't checked if that `end` is the line that's cut off.
-- Cleanup keeps a reading that's fresh enough for an open transaction, or for a running watch, even
-  if it will have expired by the next round. It doesn't keep a sensor's last reading for its own
-  sake, or an expired one that a transaction is still working on, since that set can't commit.
-  Decisions and switches are kept forever.
+- A cleanup by age keeps a reading that's fresh enough for an open transaction, or for a running
+  watch, even if it will have expired by the next round. It doesn't keep a sensor's last reading for
+  its own sake, or an expired one that a transaction is still working on, since that set can't
+  commit. Decisions and switches are kept forever.
+- A range's two times may be equal, or later than the clock. A `from` that's later than its `to` is
+  a mistake. Like all times, they lose what's finer than a microsecond before they're compared.
+- A cleanup of a range restarts a transaction only if that very cleanup removes a reading of its
+  set, even one that has expired. So one carries on if its reading stays as a decision's evidence,
+  or had already gone in a cleanup by age. Those that restart print `picked` or `waiting` right
+  after the cleanup's line, in the order in which they began, and no `expired`.
 - Every count and line number is printed in plain digits, with no commas. `1 reading` is singular.
 - `run` makes a missing folder, even if its script then fails. An empty folder is an empty store.
 - The store's files are `manifest`, `decisions`, `readings-0` and `readings-1`. A store whose log
