@@ -7,6 +7,9 @@ pub type Value = Decimal(6)
 pub data Reading { sensor: Text, taken: Moment, value: Value }
 pub Reading is Bytes { is_saved = true }
 
+// One sensor's readings that were taken from one time to another, with both ends included.
+pub data SensorRange { sensor: Text, from: Moment, to: Moment } where from <= to
+
 // One sensor's values, by the time when they were taken.
 type History { versions: SortedMap<Moment, Value> }
   claim @versions.is_valid()
@@ -15,6 +18,10 @@ pub type Readings { histories: Map<Text, History> = Map() }
 
 // A reading conflicts with one that has the same sensor and time, but another value.
 pub type Addition = added | repeated | conflicting
+
+pub fn SensorRange.covers(self, reading: Reading) -> Bool {
+  reading.sensor == @sensor and @from <= reading.taken <= @to
+}
 
 fn History.new() -> History { History { versions: SortedMap.new() } }
 

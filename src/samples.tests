@@ -2,7 +2,7 @@
 import ./demand { Demand, Need }
 import ./engine { Engine }
 import ./policy { Policy }
-import ./readings { Reading, Readings, Value }
+import ./readings { Reading, Readings, SensorRange, Value }
 import ./store { Question, Store }
 import ./watches { Watches }
 
@@ -10,6 +10,10 @@ pub fn second(n: Int) -> Moment { Moment.from_seconds(n) }
 
 pub fn reading(sensor: Str, taken: Int, value: Value = 1) -> Reading {
   Reading { sensor, taken: second(taken), value }
+}
+
+pub fn range(sensor: Str, from: Int, to: Int) -> SensorRange {
+  SensorRange { sensor, from: second(from), to: second(to) }
 }
 
 pub fn stored(all: [Reading]) -> Readings {

@@ -4,7 +4,7 @@ import bytes { Bytes }
 import time
 import ./demand { Demand, Span }
 import ./policy { Policy }
-import ./readings { Reading, Readings }
+import ./readings { Reading, Readings, SensorRange }
 import ./switches { Answer, Switch, Switches }
 
 // What a transaction is to decide.
@@ -250,4 +250,19 @@ pub fn Store.clean_up(edit self, max_age: Span, is_in_use: fn(Reading) -> Bool) 
   @readings.retain(
     reading => now - reading.taken <= max_age or cited.has(reading) or is_in_use(reading)
   )
+}
+
+// Removes the readings in the range, unless they're cited, and returns how many.
+pub fn Store.clean_up_range(edit self, range: SensorRange) -> Size {
+  claim every reading: Reading {
+    @readings.holds(reading)
+      == ((old self).readings.holds(reading) and (not range.covers(reading) or @cites(reading)))
+  }
+
+  claim if result == 0 {
+    every reading: Reading { @readings.holds(reading) == (old @readings).holds(reading) }
+  }
+
+  cited = @cited_readings()
+  @readings.retain(reading => not range.covers(reading) or cited.has(reading))
 }

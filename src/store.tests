@@ -1,4 +1,4 @@
-import ./samples { question, reading, second }
+import ./samples { question, range, reading, second }
 
 const evidence: List<Reading> = [reading("battery", 95), reading("load", 100)]
 
@@ -47,6 +47,21 @@ test "cleanup keeps what is recent, cited or in use, and nothing else" {
   expect store.readings.sensors() == ["battery", "load"] and store.readings.count() == 4
   expect store.readings.of_sensor("battery") == [evidence[0]]
   expect store.readings.of_sensor("load") == [reading("load", 2), evidence[1], reading("load", 940)]
+}
+
+test "a cleanup of a range takes one sensor's readings, with both ends included" {
+  loads = [9, 10, 11, 12, 13].map(taken => reading("load", taken))
+  var store = store_at(13, loads + [reading("grid", 11)])
+  expect store.clean_up_range(range("load", 10, 12)) == 3
+  expect store.clean_up_range(each(range("load", 10, 12), range("solar", 0, 99))) == 0
+  expect store.readings.all() == [reading("grid", 11), loads[0], loads[4]]
+}
+
+test "a cleanup of a range keeps what is cited" {
+  var store = store_at(101, evidence + [reading("load", 99), reading("load", 101)])
+  expect store.commit(question("a"), evidence) is not none
+  expect store.clean_up_range(range("load", 0, 999)) == 2
+  expect store.readings.all() == evidence
 }
 
 test "a saved decision is restored only if it would commit again" {
