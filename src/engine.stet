@@ -1,11 +1,12 @@
 // Runs transactions against a store, as the steps of a script add readings and move the clock.
 //
 // A transaction waits until there's a compatible set, works on that set for a while, and then
-// commits. If the store refuses the set by then, it starts again. It gives up at its deadline.
+// commits. If the store refuses the set by then, it starts again, as it does at once if a cleanup
+// of a range removes part of the set. It gives up at its deadline.
 // A watch begins one such transaction for each of its rounds.
 import time
 import ./demand { Span }
-import ./readings { Reading, Value }
+import ./readings { Reading, SensorRange, Value }
 import ./store { Decision, Question, Refusal, Store }
 import ./switches { Switch }
 import ./watches { Watch, Watches }
@@ -20,6 +21,7 @@ pub type Step =
   | watch(Watch)
   | unwatch(name: Text)
   | cleanup(max_age: Span)
+  | cleanup_range(SensorRange)
 
 pub data Attempt { evidence: List<Reading>, ends: Moment }
 
@@ -252,6 +254,7 @@ pub fn Engine.apply(edit self, step: Step) {
     :watch(watch) => @watch(watch)
     :unwatch(name) => @watches.stop(name)
     :cleanup(max_age) => @clean_up(max_age)
+    :cleanup_range(range) => @clean_up_range(range)
   }
 
   // A transaction that takes no time, or has no time to wait, ends in the same step.
@@ -282,7 +285,7 @@ spec fn Engine.refuses(self, step: Step) -> Bool {
     :watch(watch) =>
       @is_watching(watch.plan.question.name) or is_past_year_9999(@store.now + watch.period)
     :unwatch(name) => not @is_watching(name)
-    :cleanup(_) => false
+    :cleanup(_) | :cleanup_range(_) => false
   }
 }
 
@@ -296,7 +299,8 @@ spec fn Engine.clock_after(self, step: Step) -> Moment {
   match step {
     :at(moment) => moment
     :wait(span) => @store.now + span
-    :reading(_, _, _) | :decide(_) | :watch(_) | :unwatch(_) | :cleanup(_) => @store.now
+    :reading(_, _, _) | :decide(_) | :watch(_) | :unwatch(_) | :cleanup(_) | :cleanup_range(_) =>
+      @store.now
   }
 }
 
@@ -307,6 +311,11 @@ spec fn Engine.holds_after(self, step: Step, reading: Reading) -> Bool {
       or reading == Reading { sensor, value, taken: taken else @store.now }
     :cleanup(max_age) => is_held
       and (@store.now - reading.taken <= max_age or @store.cites(reading) or @may_need(reading))
+    :cleanup_range(range) => is_held
+      and (reading.sensor != range.sensor
+        or reading.taken < range.from
+        or reading.taken > range.to
+        or @store.cites(reading))
     :at(_) | :wait(_) | :decide(_) | :watch(_) | :unwatch(_) => is_held
   }
 }
@@ -640,6 +649,28 @@ fn Engine.clean_up(edit self, max_age: Span) {
       or @watches.could_use(reading, now),
   )
   note(edit @events, @store.now, :cleaned(removed, @store.readings.count()))
+}
+
+fn Engine.clean_up_range(edit self, range: SensorRange) {
+  // A set may already lack an expired reading, after a cleanup by age. That doesn't restart it.
+  in_use = @open.map(transaction => transaction.stored_evidence(@store))
+  removed = @store.clean_up_range(range)
+  note(edit @events, @store.now, :cleaned(removed, @store.readings.count()))
+
+  // Every spoiled set is dropped before any new pick, which needs the engine to be intact.
+  is_spoiled = in_use.map(set => not set.all(reading => @store.readings.has(reading)))
+  for index in 0..@open.size {
+    if is_spoiled[index] { @open[index].attempt = none }
+  }
+
+  for index in 0..@open.size {
+    if is_spoiled[index] { @pick_or_wait(index) }
+  }
+}
+
+fn Transaction.stored_evidence(self, store: Store) -> List<Reading> {
+  attempt = @attempt else return []
+  attempt.evidence.filter(reading => store.readings.has(reading))
 }
 
 fn Transaction.due(self) -> Moment {

@@ -1,4 +1,4 @@
-import ./samples { new_engine, question, reading, second }
+import ./samples { new_engine, question, range, reading, second }
 
 fn sample(sensor: Str) -> Step { :reading(sensor, 1, none) }
 
@@ -175,4 +175,60 @@ test "only a running watch's own round calls for an action" {
     "2: w#2 commits [0, 0]",
     "2: w switches to run",
   ]
+}
+
+fn remove(sensor: Str, from: Int, to: Int) -> Step { :cleanup_range(range(sensor, from, to)) }
+
+const two_sets: List<Step> = [
+  sample("battery"),
+  sample("load"),
+  :wait(1s),
+  sample("battery"),
+  sample("load"),
+]
+
+test "a transaction that loses a reading to a range does its work again, by the same deadline" {
+  steps = two_sets + [decide("a", takes: 3s, timeout: 4s), decide("b", takes: 3s), :wait(2s)]
+  expect story(steps + [remove("load", 1, 1), :wait(1m)])[2..] == [
+    "3: 1 removed, 3 kept",
+    "3: a picks [1, 0]",
+    "3: b picks [1, 0]",
+    "5: a times out",
+    "6: b commits [1, 0]",
+  ]
+}
+
+test "a transaction that loses its only set waits, and a removed reading may be stored again" {
+  steps = two_sets + [decide("a", takes: 3s), remove("load", 0, 99), :wait(5s)]
+  expect story(steps + [:reading("load", each(1, 7), second(1)), :wait(1m)])[1..]
+    == ["1: 2 removed, 2 kept", "1: a waits", "6: a picks [1, 1]", "9: a commits [1, 1]"]
+}
+
+test "a transaction carries on if a range takes none of its set, or it's waiting" {
+  expect story(two_sets + [decide("a", takes: 3s), :wait(1s), remove("load", 0, 0), :wait(1m)])
+    == ["1: a picks [1, 1]", "2: 1 removed, 3 kept", "4: a commits [1, 1]"]
+  expect story([sample("load"), decide("a"), remove("load", 0, 0), sample("battery")])
+    == ["0: a waits", "0: 1 removed, 0 kept"]
+}
+
+test "a transaction carries on if its reading is in the range, but stays because it's cited" {
+  steps = two_sets + [decide("a", takes: 3s), decide("b"), :wait(1s)]
+  expect story(steps + [remove("load", 0, 99), :wait(1m)])[2..]
+    == ["1: b commits [1, 1]", "2: 1 removed, 3 kept", "4: a commits [1, 1]"]
+}
+
+test "an expired reading restarts its transaction only if it's the range that removes it" {
+  steps: List<Step> = [sample("battery"), sample("load"), decide("a", takes: 12s), :wait(11s)]
+  rest: List<Step> = [remove("load", 0, 0), :wait(1s)]
+  expect story(steps + rest)[1..] == ["11: 1 removed, 1 kept", "11: a waits"]
+  expect story(steps + [:cleanup(0s)] + rest)[2..]
+    == ["11: 0 removed, 1 kept", "12: a loses [0]", "12: a waits"]
+  expect story(steps + [:cleanup(0s), :reading("load", 7, second(0))] + rest)[2..]
+    == ["11: 1 removed, 1 kept", "12: a loses [0]", "12: a waits"]
+}
+
+test "a round that's restarted by a range keeps its name, and still calls for its action" {
+  expect story(two_sets + [watch("w", takes: 2s), :wait(1s), remove("battery", 1, 1), :wait(2s)])
+      .last_items(3)
+    == ["2: w#1 picks [0, 1]", "4: w#1 commits [0, 1]", "4: w switches to run"]
 }
