@@ -3,7 +3,7 @@ import time
 import ./demand { Demand, Need, Needs, Span }
 import ./engine { Plan, Step }
 import ./policy { Comparison, Condition, Policy, Rule }
-import ./readings { Value }
+import ./readings { SensorRange, Value }
 import ./store { Question, Refusal }
 import ./watches { Count, Fallback, Period, Watch }
 
@@ -106,6 +106,8 @@ fn read_line(line: [u8], number: Int, edit draft: Draft?) -> Step? {
     ["reading", sensor, value, "taken", when] =>
       :reading(read_name(sensor), read_value(value), read_time(when))
     ["cleanup", span] => :cleanup(read_span(span))
+    ["cleanup", sensor, "from", from, "to", to] =>
+      :cleanup_range(read_range(read_name(sensor), read_time(from), read_time(to)))
     ["unwatch", name] => :unwatch(read_name(name))
     ["decide" | "watch", name] => {
       block: Block = if words[0] == "watch" { :watch } else { :decide }
@@ -120,7 +122,7 @@ table step_form(word: Str) -> Str {
   "at"      => "`at TIME`"
   "wait"    => "`wait DURATION`"
   "reading" => "`reading SENSOR VALUE` or `reading SENSOR VALUE taken TIME`"
-  "cleanup" => "`cleanup DURATION`"
+  "cleanup" => "`cleanup DURATION` or `cleanup SENSOR from TIME to TIME`"
   "decide"  => "`decide NAME`"
   "watch"   => "`watch NAME`"
   "unwatch" => "`unwatch NAME`"
@@ -253,6 +255,11 @@ fn read_name(word: Str) -> Text {
 fn read_time(word: Str) -> Moment {
   time.parse(word)
     else fail invalid("expected a time such as 2027-01-07T18:00:00+01:00, but found {word}")
+}
+
+fn read_range(sensor: Text, from: Moment, to: Moment) -> SensorRange {
+  if from > to { fail invalid("`from` can't be later than `to`") }
+  SensorRange { sensor, from, to }
 }
 
 fn read_span(word: Str) -> Span {

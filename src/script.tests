@@ -1,4 +1,4 @@
-import ./samples { second }
+import ./samples { range, second }
 
 fn steps(script: [u8]) -> List<Step> {
   var all = List<Step>()
@@ -93,6 +93,25 @@ test "a mistake in a step" {
     .starts_with("1: expected a number")
   expect mistake("reading a\u{1b} 1\n") == "1: a name can't have a control character"
   expect mistake([255, '\n']) == "1: this line isn't UTF-8"
+}
+
+test "a range's times are compared as they're stored, and may be equal" {
+  expect steps("cleanup load from 1970-01-01T01:00:05+01:00 to 1970-01-01T00:00:09Z\n")
+    == [:cleanup_range(range("load", 5, 9))]
+  expect steps("cleanup from from 1970-01-01T00:00:05.0000009Z to 1970-01-01T00:00:05Z\n")
+    == [:cleanup_range(range("from", 5, 5))]
+}
+
+test "a mistake in a range" {
+  noon = "2027-01-07T12:00:00Z"
+  expect mistake("cleanup load from 2027-01-07T12:00:00.000001Z to {noon}\n")
+    == "1: `from` can't be later than `to`"
+  expect mistake("cleanup {each("load from {noon}", "from {noon} to {noon}")}\n")
+    == "1: expected `cleanup DURATION` or `cleanup SENSOR from TIME to TIME`"
+  expect mistake("cleanup load from {each("5m to {noon}", "{noon} to 5m")}\n")
+    .starts_with("1: expected a time")
+  expect mistake("cleanup a\u{1b} from {noon} to {noon}\n")
+    == "1: a name can't have a control character"
 }
 
 fn with_edit(from: Str, to: Str) -> Text { mistake(block.replace(from, to)) }
