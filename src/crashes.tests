@@ -38,6 +38,8 @@ fn with_scripts(scene: fn()) {
       ("solar", "reading solar 5\n"),
       ("later", later),
       ("stop", "unwatch gen\n"),
+      ("mend", mend),
+      ("finish", "wait 5s\n"),
     ],
     scene,
   )
@@ -165,4 +167,56 @@ test "whatever fails, a switch that was printed lasts, and isn't made twice" wit
 test "two commands at once on a running watch act as if one ran after the other" with scenarios {
   other = each("run home later", "run home stop", "switches home")
   with_watch(() => check_concurrent("run home later", other, reads: watch_reads))
+}
+
+const misled = """
+  wait 1s
+  reading load 0
+  decide third
+    need load within 1m
+    takes 5s
+    timeout 1m
+    if load < 100 then rest
+    otherwise run
+  end
+
+  """
+
+// It takes the reading that `third` is working on.
+const mend = """
+  at 2027-01-07T18:00:01Z
+  cleanup load from 2027-01-07T18:00:01Z to 2027-01-07T18:00:01Z
+  wait 1s
+
+  """
+
+fn with_false_reading(scene: fn()) {
+  with_store(() => {
+    expect run_command("run home", input: misled).stdout.contains("third picked load=0")
+    scene()
+  })
+}
+
+test "whatever fails, a script that cleans up a range is all or nothing" with scenarios {
+  // As above, the old log may stay.
+  with_false_reading(() => check_all_or_nothing("run home mend", reads: reads, ignored_files: [
+    "home/readings-0",
+  ]))
+}
+
+test "whatever fails, no decision commits on a reading whose removal was printed" with scenarios {
+  with_false_reading(() => {
+    told = simulate(() => run_command("run home mend")).stdout.contains("removed 1 reading")
+    power_loss()
+    is_gone = run_command("readings home load").stdout.lines().size == 1
+    expect is_gone or not told
+    expect run_command("run home finish").stdout
+      == "2027-01-07T18:00:06Z third committed {if is_gone { "run" } else { "rest" }}\n"
+  })
+}
+
+test "a cleanup of a range and another command at once act as if one ran after the other"
+    with scenarios {
+  other = each("run home finish", "run home mend", "readings home")
+  with_false_reading(() => check_concurrent("run home mend", other, reads: reads))
 }

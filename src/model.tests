@@ -331,28 +331,68 @@ fn Model.unwatch(edit self, name: Text) -> Move {
   Move { lines: "unwatch {name}\n", is_refused }
 }
 
+fn Model.is_cited(self, sample: Sample) -> Bool {
+  @committed.any(job => job.set is some(set) and set.has(sample))
+}
+
+fn Model.keep_only(edit self, kept: List<Sample>) {
+  removed = @samples.size - kept.size
+  @print("cleanup removed {removed} reading{if removed == 1 { "" } else { "s" }}, kept {kept.size}")
+  @samples = kept
+}
+
 fn Model.clean_up(edit self, max_age: Int) -> Move {
   kept = @samples.filter(sample => {
     @now - sample.taken <= max_age
-      or @committed.any(job => job.set is some(set) and set.has(sample))
+      or @is_cited(sample)
       or @open.any(job => job.is_fresh(sample, @now))
       or @running.any(repeat => repeat.job.is_fresh(sample, @now))
   })
 
-  removed = @samples.size - kept.size
-  @print("cleanup removed {removed} reading{if removed == 1 { "" } else { "s" }}, kept {kept.size}")
-  @samples = kept
+  @keep_only(kept)
   Move { lines: "cleanup {@span(max_age)}\n" }
+}
+
+// Aims at a reading that's being worked on, if there is one, though it may miss by a tick.
+fn Model.random_range(self, edit rng: random.Rng) -> (Text, Int, Int) {
+  in_use = @open.filter_map(job => job.set).join([])
+  (sensor, middle) = if rng.choice(in_use) is some(sample) {
+    (sample.sensor, sample.taken)
+  } else {
+    (sensors[rng.below(3)], @now + 1 - rng.below(10))
+  }
+
+  (sensor, middle + 1 - rng.below(5), middle - 1 + rng.below(5))
+}
+
+fn Model.clean_up_range(edit self, edit rng: random.Rng) -> Move {
+  (sensor, from, to) = @random_range(edit rng)
+  lines = "cleanup {sensor} from {@time(from)} to {@time(to)}\n"
+  if from > to { return Move { lines, is_refused: true } }
+
+  gone = @samples
+    .filter(one => one.sensor == sensor and from <= one.taken <= to)
+    .filter(one => not @is_cited(one))
+  @keep_only(@samples.filter(sample => not gone.has(sample)))
+
+  var jobs = replace(edit @open, [])
+  for edit job in jobs {
+    if job.set is some(set) and set.any(sample => gone.has(sample)) { @start(edit job) }
+  }
+
+  @open = jobs
+  Move { lines }
 }
 
 // Takes a random step. One that's refused leaves the model as it was.
 fn Model.step(edit self, edit rng: random.Rng) -> Move {
-  move = match rng.below(17) {
+  move = match rng.below(18) {
     0..=3 => @move_clock(edit rng)
     4..=9 => @read(edit rng)
     10..=11 => @decide(edit rng)
     12..=13 => @watch(edit rng)
     14 => @unwatch(watch_names[rng.below(watch_names.size)])
+    15 => @clean_up_range(edit rng)
     else => @clean_up(rng.below(8))
   }
 
