@@ -43,6 +43,17 @@ awk 'BEGIN {
 "$PROGRAM" status backward > out
 expect_line 'readings 1000000'
 
+# A range takes all but the oldest of them, and a thousand transactions start again.
+awk 'BEGIN {
+  for (i = 0; i < 1000; i++) {
+    print "decide d" i "\nneed load within 1m\ntakes 5s\ntimeout 1m\notherwise rest\nend"
+  }
+  print "wait 1s\ncleanup load from 1970-01-01T00:00:00.000001Z to 1970-01-01T00:00:01Z"
+}' | "$PROGRAM" run backward > out
+expect_line '1970-01-01T00:00:02Z cleanup removed 999999 readings, kept 1'
+[ "$(grep -c 'picked load=1 (2s old)' out)" = 1000 ]
+[ "$("$PROGRAM" readings backward)" = 'load 1 taken 1970-01-01T00:00:00Z' ]
+
 watch='watch gen\nneed grid within 30s\ntimeout 50s\nif grid < 180 then run\notherwise rest\nevery 1m\n'
 
 # A hundred thousand rounds each switch the action.
