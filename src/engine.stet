@@ -68,7 +68,7 @@ pub type Engine {
   // A transaction works on the best set that there was when it picked.
   claim every pub method { @has_best_sets_since(old self) }
   // It commits that very set when the work ends, unless the set or the deadline has expired by
-  // then.
+  // then, or one of its readings has been removed. `holds_after` says which steps can do that.
   claim every pub method { @keeps_good_sets_of(old self) }
   // A transaction stays open until it commits or reaches its deadline, and never commits after it.
   claim every pub method {
@@ -140,7 +140,9 @@ spec fn Engine.keeps_good_sets_of(self, before: Engine) -> Bool {
   every transaction in before.open {
     if transaction.attempt is some(attempt)
         and attempt.ends <= transaction.deadline
-        and transaction.question.demand.is_compatible(attempt.evidence, attempt.ends) {
+        and transaction.question.demand.is_available(
+          @store.readings, attempt.evidence, attempt.ends,
+        ) {
       @open.has(transaction)
         or (@store.decisions.get(transaction.question.name) is some(decision)
           and decision.evidence == attempt.evidence
@@ -156,7 +158,7 @@ spec fn Engine.keeps_attempts_of(self, before: Engine) -> Bool {
 }
 
 // Nothing is overdue, each name is free to commit under, and only age can spoil a set that's being
-// worked on. So a cleanup never takes a fresh reading from such a set.
+// worked on. So no work goes on with a fresh reading that a cleanup has removed.
 spec fn are_intact(open: [Transaction], store: Store) -> Bool {
   every i, transaction in open {
     transaction.is_intact(store)
@@ -241,6 +243,14 @@ pub fn Engine.apply(edit self, step: Step) {
   claim if succeeds {
     @store.now == (old self).clock_after(step) and every reading: Reading {
       @store.readings.holds(reading) == (old self).holds_after(step, reading)
+    }
+  }
+
+  // No decision commits on a reading that has been removed, unless this step stores it again.
+  claim every reading: Reading {
+    if @store.cites(reading) and not (old @store).readings.holds(reading) {
+      step is :reading(sensor, value, taken)
+        and reading == Reading { sensor, value, taken: taken else old @store.now }
     }
   }
 
@@ -469,6 +479,10 @@ fn Engine.pick(edit self, index: Int) -> Bool {
 }
 
 fn Engine.pick_or_wait(edit self, index: Int) {
+  claim if (old @open)[index].attempt is none {
+    @open[index].is_restart_of((old @open)[index], @store)
+  }
+
   if not @pick(index) {
     note(edit @events, @store.now, :waiting(@open[index].question.name))
   }
@@ -651,7 +665,40 @@ fn Engine.clean_up(edit self, max_age: Span) {
   note(edit @events, @store.now, :cleaned(removed, @store.readings.count()))
 }
 
+spec fn Transaction.has_lost_reading(self, before: Store, after: Store) -> Bool {
+  @attempt is some(attempt)
+    and any one in attempt.evidence { before.readings.holds(one) and not after.readings.holds(one) }
+}
+
+// All of the work is to do again, and the deadline stays.
+spec fn Transaction.is_restart_of(self, before: Transaction, store: Store) -> Bool {
+  self == Transaction { ..before, attempt: @attempt }
+    and @waits_rightly(store)
+    and if @attempt is some(attempt) {
+      attempt.ends == store.now + @takes
+        and @question.demand.is_available(store.readings, attempt.evidence, store.now)
+        and @question.demand.is_unbeaten(store.readings, attempt.evidence, store.now)
+    }
+}
+
 fn Engine.clean_up_range(edit self, range: SensorRange) {
+  claim every reading: Reading {
+    @store.readings.holds(reading) == (old self).holds_after(:cleanup_range(range), reading)
+  }
+
+  // Exactly the transactions that lose a reading start again.
+  claim @open.size == old @open.size and every i, before in old @open {
+    if before.has_lost_reading(old @store, @store) {
+      @open[i].is_restart_of(before, @store)
+    } else {
+      @open[i] == before
+    }
+  }
+
+  claim if (old self).waits_rightly() { @waits_rightly() }
+  claim @has_best_sets_since(old self)
+  claim @keeps_good_sets_of(old self)
+
   // A set may already lack an expired reading, after a cleanup by age. That doesn't restart it.
   in_use = @open.map(transaction => transaction.stored_evidence(@store))
   removed = @store.clean_up_range(range)
@@ -663,12 +710,42 @@ fn Engine.clean_up_range(edit self, range: SensorRange) {
     if is_spoiled[index] { @open[index].attempt = none }
   }
 
+  @start_again(is_spoiled)
+}
+
+// Each of the marked transactions, which has no set, picks or waits.
+fn Engine.start_again(edit self, marks: [Bool]) {
+  proved require marks.size == @open.size and every i, transaction in @open {
+    if marks[i] { transaction.attempt is none }
+  }
+
+  claim @open.size == old @open.size and every i, before in old @open {
+    if marks[i] { @open[i].is_restart_of(before, @store) } else { @open[i] == before }
+  }
+
   for index in 0..@open.size {
-    if is_spoiled[index] { @pick_or_wait(index) }
+    invariant @open.size == old @open.size
+    invariant every i in index..@open.size { @open[i] == (old @open)[i] }
+    invariant every i in 0..index {
+      if marks[i] {
+        @open[i].is_restart_of((old @open)[i], @store)
+      } else {
+        @open[i] == (old @open)[i]
+      }
+    }
+
+    if marks[index] { @pick_or_wait(index) }
   }
 }
 
 fn Transaction.stored_evidence(self, store: Store) -> List<Reading> {
+  claim every reading: Reading {
+    result.has(reading)
+      == (@attempt is some(attempt)
+        and attempt.evidence.has(reading)
+        and store.readings.holds(reading))
+  }
+
   attempt = @attempt else return []
   attempt.evidence.filter(reading => store.readings.has(reading))
 }
