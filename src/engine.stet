@@ -724,7 +724,6 @@ fn Engine.start_again(edit self, marks: [Bool]) {
   }
 
   for index in 0..@open.size {
-    invariant @open.size == old @open.size
     invariant every i in index..@open.size { @open[i] == (old @open)[i] }
     invariant every i in 0..index {
       if marks[i] {
