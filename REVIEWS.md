@@ -66,3 +66,59 @@ makes every run last over a second.
    has never had a file of that name. Rule 7 allows this. In a store with no decision yet, a text
    that I saved as `home/decisions` was written over by the first commit. And
    `fresh run home home/readings-1` removed that script.
+
+## 2027-01-07, of f0848ff
+
+No new bug, and six more gaps for the owner to decide. The code hasn't changed since the review
+above, so its bug and its gaps are still open.
+
+### What I tried
+- 4,000 made-up stores, each begun by one of four earlier versions of the program and carried on by
+  this one. They gave the same answers as stores that this one had from the start.
+- For those stores, all the text of `decisions` and `status`, against what I worked out from the
+  scripts and the lines that the runs printed.
+- An error or a kill at each file system call of four kinds of run, 3,100 in all. Each script took
+  effect completely or not at all, nothing printed was lost, and the next run carried on.
+- A live feed of 20,000 runs, which left the same answers as one script and loaded about as fast.
+  Three feeds at once, and copying a store while it's in use.
+- A log of 4.5 GB, 300,000 sensors, 100,000 watch names, and a watch with 1,000 sensors. A month of
+  rounds that each search an hour's readings and find nothing took 35 s, which NOTES.md allows.
+- Odd paths, names that look like options, scripts from pipes, and links or pipes in place of the
+  store's files. Spellings that could be misread, such as `1M`, `P1M`, `1,650` or a time with no
+  zone, are all refused. So is `23:59:60` on 7 January, though NOTES.md says that it's read. It's
+  accepted at the end of June or December.
+
+### Gaps for the owner to decide
+1. **A watch can time out in every round while its sensor is healthy.** It picks a reading that's
+   sure to expire before the work ends, and misses the newer one that arrives meanwhile. Here the
+   grid is down, and the meter says so every 6 s for an hour:
+
+       { printf 'at 2027-01-07T19:00:00Z\nreading grid 0\nwait 5s\nwatch gen\n'
+         printf 'need grid within 10s\ntakes 6s\ntimeout 50s\nif grid < 180 then run\n'
+         printf 'otherwise rest\nevery 1m\nfallback rest after 3\nend\nwait 1s\n'
+         yes "$(printf 'reading grid 0\nwait 6s')" | head -n 1200; } | fresh run home
+
+   All 60 rounds time out, and the only switch is `gen switched to rest on fallback`. Started a
+   second earlier, all 60 commit `run`. That follows the rules in NOTES.md. Should a transaction
+   wait when its best set can't last through its work? A block whose `takes` is longer than a
+   `within` is accepted too, though it can never commit.
+2. **One wrong date ends a store's use.** With no watch running, `at 2072-01-07T19:01:00Z` in place
+   of 2027 succeeded without a word. An `at` with the right time is then refused, no reading that's
+   taken at the right time is fresh, and the next `cleanup 30d` removed all those of 2027. Nothing
+   puts the clock back. Should a large jump have to be asked for?
+3. **A mistyped hold can't be seen or lifted.** I wrote `hold run 15h` for `15m`, and restarted the
+   watch with the right one. With the grid back, it printed `gen holds run`, as rule 9 says it must
+   for the 15 hours. No command shows that hold: `status` says only `run since`, and `switches` and
+   `decisions` leave it out. Should `status` say when a hold ends?
+4. **Meters that each send their own readings lose some.** Each has to send `at` with its time, and
+   if a later one gets its turn first, the whole script fails with `can't go back`. Three feeds on a
+   month's store, each sending about twice a second, had 5 of 180 readings refused. Using `taken`
+   in place of `at` fails whenever the clock is behind, so no one script works in both orders.
+5. **Nothing can be read from a store with one bad file, and README.md doesn't say how to back one
+   up.** With one byte of `readings-0` changed, `decisions` and `switches` were refused too, though
+   their own files were whole. A copy is refused as damaged if a decision commits between the
+   copying of `decisions` and of `manifest`. Copies made under `flock -s home` all opened. And
+   putting back an older `manifest` alone hid the decision made since, with no warning.
+6. **A cleanup undoes the permissions of the readings.** After `chmod 600 home/*` and a cleanup that
+   removed a reading, `manifest` and `decisions` still had mode 600, but the new `readings-1` had
+   644. So the machine's other users could read the household's readings again.
