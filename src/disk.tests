@@ -105,3 +105,25 @@ test "a store whose log has a higher number is still read, and cleaned up" {
   expect inspect("home").store.readings.all() == [evidence[1]]
   expect io.list_names("home") == ["manifest", "readings-6"]
 }
+
+test "a run saves nothing if another store's files are put in its folder while it works" {
+  forge(evidence)
+  _ = change("other", (edit engine) => engine.apply(:reading("grid", 0, none)))
+  (is_moved, names) = (each(true, false), io.list_names("other"))
+  files = names.map(name => io.read("other/{name}"))
+
+  expect change("home", (edit engine) => {
+    engine.apply(:reading("solar", 5, none))
+    for index, name in names {
+      if is_moved {
+        io.rename("other/{name}", "home/{name}")
+      } else {
+        file = io.open_to_write("home/{name}")
+        file.resize(0)
+        file.add(files[index])
+      }
+    }
+  }) fails io.Error { reason: :changed, .. }
+
+  expect io.list_names("home").map(name => io.read("home/{name}")) == files
+}

@@ -1,0 +1,133 @@
+// Does to a store's folder what its owner might, such as moving it, at each point in a command.
+import file_details
+import io
+import sim
+import server/scenarios { CommandResult, main_host, run_command }
+import ./main
+
+// Stores a reading and commits a decision on it.
+fn work(name: Str) -> Text {
+  "wait 1s\nreading {name} 1\ndecide {name}\nneed {name} within 1s\ntimeout 1s\notherwise run\nend\n"
+}
+
+// There's one for each way in which a run changes the files.
+table Script | text: Str {
+  wait       | "wait 1s\n"
+  store      | "wait 1s\nreading grid 5\n"
+  decide     | "wait 1s\nreading grid 7\ndecide d\nneed grid within 1s\ntimeout 1s\notherwise run\nend\n"
+  clean_up   | "reading solar 3\nwait 1s\nreading load 9\ncleanup 0s\n"
+}
+
+fn run_script(folder: Str, script: Str) -> CommandResult {
+  result = run_command("run {folder}", input: script)
+  expect result.exit_code == 0 and result.stderr == ""
+  result
+}
+
+fn contents(folder: Str) -> List<CommandResult> {
+  ["status", "readings", "decisions"].map(command => run_command("{command} {folder}"))
+}
+
+fn files_in(folder: Path) -> List<(Text, List<u8>)> {
+  main_host().run_function(() => {
+    io.list_names(folder).map(name => (name, io.read("{folder}/{name}")))
+  })
+}
+
+// No command has this many file operations.
+const max_operations = 150
+
+// Runs the command, and does `meddle` just before one of its file operations, or else after it.
+fn run_meddled(
+  arguments: Str,
+  input: Str,
+  operation: Int,
+  meddle: concurrent fn(),
+) -> CommandResult {
+  (result, meddled) = sim.pause_at_file_operation(
+    operation,
+    1m,
+    () => run_command(arguments, input: input),
+    _ => main_host().run_function(() => meddle()),
+  )
+
+  if operation == max_operations { expect meddled is none }
+  if meddled is none { main_host().run_function(() => meddle()) }
+  result
+}
+
+// Each puts the store that's in `other` at `home`. All but the last keep the old one as `archive`.
+type Swap = move_folder | repoint_link | remove_folder
+
+fn Swap.make_home(self) {
+  main_host().run_function(() => {
+    io.make_folders(if self is :repoint_link { "first" } else { "home" })
+    if self is :repoint_link { file_details.make_symlink("first", "home") }
+  })
+}
+
+fn Swap.perform(self) {
+  if self is :remove_folder { io.remove_tree("home") } else { io.rename("home", "archive") }
+  if self is :repoint_link {
+    file_details.make_symlink("other", "home")
+  } else {
+    io.rename("other", "home")
+  }
+}
+
+// A twin shows what a command does to a store when nothing is in its way.
+fn with_two_stores(swap: Swap, is_new: Bool, scene: fn()) {
+  scenarios.run(main.main, autostart: false, () => {
+    swap.make_home()
+    if not is_new {
+      for folder in ["home", "first_twin"] { _ = run_script(folder, work("old")) }
+    }
+
+    for folder in ["other", "other_twin"] { _ = run_script(folder, work("mine") + work("more")) }
+    scene()
+  })
+}
+
+test "whenever its folder is swapped, a run saves in the store that it read, and only there"
+    with scenarios {
+  (swap, script) = (each(Swap.move_folder, Swap.repoint_link), each(Script.all))
+  (is_new, operation) = (each(false, true), each(1..=max_operations))
+  with_two_stores(swap, is_new, () => {
+    (first_files, other_files) = (files_in("home"), files_in("other"))
+    on_first = run_script("first_twin", script.text)
+    on_other = run_script("other_twin", script.text)
+
+    result = run_meddled("run home", script.text, operation, () => swap.perform())
+    if files_in("home") == other_files {
+      expect result == on_first and contents("archive") == contents("first_twin")
+    } else {
+      expect result == on_other and contents("home") == contents("other_twin")
+      expect files_in("archive") == first_files
+    }
+  })
+}
+
+test "whenever its folder is removed, a run spares the store that takes its place" with scenarios {
+  (script, is_new, operation) = (each(Script.all), each(false, true), each(1..=max_operations))
+  with_two_stores(:remove_folder, is_new, () => {
+    other_files = files_in("other")
+    on_first = run_script("first_twin", script.text)
+    on_other = run_script("other_twin", script.text)
+
+    result = run_meddled("run home", script.text, operation, () => Swap.remove_folder.perform())
+    if files_in("home") == other_files {
+      expect result == on_first or (result.exit_code == 2 and result.stdout == "")
+    } else {
+      expect result == on_other and contents("home") == contents("other_twin")
+    }
+  })
+}
+
+test "whenever its folder is swapped, a command that reads shows one store or the other"
+    with scenarios {
+  (swap, operation) = (each(Swap.move_folder, Swap.repoint_link), each(1..=max_operations))
+  with_two_stores(swap, false, () => {
+    whole = [run_command("decisions home"), run_command("decisions other")]
+    expect whole.has(run_meddled("decisions home", "", operation, () => swap.perform()))
+  })
+}
