@@ -28,6 +28,7 @@
     store it again.
 13. A cleanup of a range never removes another sensor's reading, or one that was taken outside the
     range.
+14. A run never changes a store other than the one that it read.
 
 ## Other rules
 - The script moves the clock, and the machine's clock is never read. So a feed of live readings has
@@ -97,6 +98,11 @@
 - The store's files are `manifest`, `decisions`, `readings-0` and `readings-1`. A store whose log
   already has a higher number uses that number's pair instead, such as 6 and 7. A folder with no
   manifest is taken for a damaged store if it has `decisions`, or `readings-` and any number.
+- A log may be a symbolic link, if it leads straight to a file in or below the folder, with no `..`
+  and no other link on the way. The manifest may not.
+- If something else changes the manifest between a run's load and its save, as putting a backup's
+  files in the folder does, the run exits with 2 and saves nothing. Files that are put there during
+  the save itself aren't noticed, so restore a backup by replacing the whole folder.
 - A damaged store is refused by every command, and isn't repaired. One whose checksums are right is
   damaged too if it fails a check that README.md lists.
 - A load doesn't repeat a waiting transaction's search. No run saves one that has a set. One that's

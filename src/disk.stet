@@ -9,6 +9,9 @@
 // a cleanup has removed readings, the rest go in a new log. N takes turns at being 0 and 1, so that
 // every other name in the folder is safe for the user's own files. That's also why the switches
 // have no log of their own.
+//
+// A command opens the folder once, and reaches each file through that handle. So it stays with the
+// store that it locked and read, even if another one takes the folder's name.
 import bytes { Anywhere, Bytes }
 import crc
 import io
@@ -48,11 +51,9 @@ fn Manifest.other_generation(self) -> Size {
 
 fn Manifest.old_log_name(self) -> Text { "{readings_prefix}{@other_generation()}" }
 
-fn path_of(folder: Path, name: Str) -> Path { "{folder}/{name}" }
-
 // Saves what `work` does to the engine, unless it fails, and returns the events once they're
 // durable.
-pub fn change<E>(folder: Path, work: fn(edit Engine) fails E) -> List<Event> {
+pub fn change<E>(path: Path, work: fn(edit Engine) fails E) -> List<Event> {
   // Apart from a new store's first one, a manifest is only saved after the logs that it describes.
   claim before write_manifest(_, manifest) {
     (last write_logs returned logged and manifest == logged)
@@ -62,29 +63,32 @@ pub fn change<E>(folder: Path, work: fn(edit Engine) fails E) -> List<Event> {
   // Neither the events nor a removal come before that manifest is saved, and all that's ever
   // removed is the log that it doesn't use.
   claim if succeeds { is_committed() }
-  claim before io.remove(path, _) {
-    is_committed()
-      and last write_logs returned logged
-      and path == path_of(folder, logged.old_log_name())
+  claim before io.Folder.remove(_, name, _) {
+    is_committed() and last write_logs returned logged and name == logged.old_log_name()
   }
 
   // There's no other way to change or remove a file.
   claim never uses files except [
     files.read,
-    io.make_folders,
-    io.lock,
-    io.sync,
-    io.remove,
+    io.Folder.open_or_create,
+    io.Folder.lock,
+    io.Folder.sync,
+    io.Folder.remove,
     write_manifest,
     logs.append,
   ]
   claim never uses logs.append except [write_logs]
+  claim io.Folder.open_or_create.calls.size <= 1
 
-  io.make_folders(folder)
-  _lock = io.lock("{folder}/")
+  folder = io.Folder.open_or_create(path)
+  _lock = folder.lock()
+  stamp = folder.stat(manifest_name)
   saved = read_manifest(folder)
   var engine = load(folder, saved else Manifest {})
   work(edit engine)
+
+  // The lock only keeps out other runs, and not someone who puts a backup's files in the folder.
+  if folder.stat(manifest_name) != stamp { fail folder.error(manifest_name, :changed) }
 
   // A log never exists without a manifest, so a store that has lost its own isn't taken for a new
   // one.
@@ -104,12 +108,13 @@ spec fn is_committed() -> Bool {
 }
 
 // Sees the store between runs.
-pub fn inspect(folder: Path) -> Engine {
-  _lock = io.lock("{folder}/", shared: true)
+pub fn inspect(path: Path) -> Engine {
+  folder = io.Folder.open_to_read("{path}/")
+  _lock = folder.lock(shared: true)
   load(folder, read_manifest(folder) else Manifest {})
 }
 
-fn load(folder: Path, manifest: Manifest) -> Engine {
+fn load(folder: io.Folder, manifest: Manifest) -> Engine {
   var readings = Readings.new()
   for reading in read_log<Reading>(folder, manifest.readings_name(), manifest.readings) {
     if reading.taken > manifest.now or readings.add(reading) is not :added {
@@ -125,7 +130,7 @@ fn load(folder: Path, manifest: Manifest) -> Engine {
 }
 
 // Returns the manifest that would commit what was written.
-fn write_logs(folder: Path, saved: Manifest, engine: Engine) -> Manifest {
+fn write_logs(folder: io.Folder, saved: Manifest, engine: Engine) -> Manifest {
   claim if succeeds {
     result.now == engine.store.now
       and result.open == engine.open
@@ -170,13 +175,17 @@ fn write_logs(folder: Path, saved: Manifest, engine: Engine) -> Manifest {
   next
 }
 
-fn remove_old_log(folder: Path, manifest: Manifest) {
-  old_log = path_of(folder, manifest.old_log_name())
-  if io.exists(old_log) { io.remove(old_log) }
+fn remove_old_log(folder: io.Folder, manifest: Manifest) {
+  old_log = manifest.old_log_name()
+  if folder.exists(old_log) { folder.remove(old_log) }
 }
 
-fn read_log<T: Bytes<Anywhere> + Owned>(folder: Path, name: Str, committed: Extent) -> List<T> {
-  contents = logs.read(path_of(folder, name), committed) else fail Damaged { file: name }
+fn read_log<T: Bytes<Anywhere> + Owned>(
+  folder: io.Folder,
+  name: Str,
+  committed: Extent,
+) -> List<T> {
+  contents = logs.read(folder, name, committed) else fail Damaged { file: name }
   var records = List<T>(), at = 0
   while at < contents.size {
     records.append(bytes.try_decode_at<List<T>>(contents, edit at) else fail Damaged { file: name })
@@ -186,7 +195,7 @@ fn read_log<T: Bytes<Anywhere> + Owned>(folder: Path, name: Str, committed: Exte
 }
 
 fn append_batch<T: Bytes<Anywhere> + Owned>(
-  folder: Path,
+  folder: io.Folder,
   name: Str,
   committed: Extent,
   batch: List<T>,
@@ -195,24 +204,24 @@ fn append_batch<T: Bytes<Anywhere> + Owned>(
     if batch.is_empty() {
       result == committed
     } else {
-      logs.append(path_of(folder, name), committed, bytes.encode(batch)) returned result
+      logs.append(folder, name, committed, bytes.encode(batch)) returned result
     }
   }
 
   if batch.is_empty() { return committed }
-  logs.append(path_of(folder, name), committed, bytes.encode(batch))
+  logs.append(folder, name, committed, bytes.encode(batch))
 }
 
 // Returns none if nothing has been saved in the folder.
-fn read_manifest(folder: Path) -> Manifest? {
-  contents = io.read(path_of(folder, manifest_name)) catch io.Error { reason: :missing, .. } {
-    has_log = io.list_names(folder).any(name => name == decisions_name or is_readings_log(name))
+fn read_manifest(folder: io.Folder) -> Manifest? {
+  contents = folder.read(manifest_name) catch io.Error { reason: :missing, .. } {
+    has_log = folder.list_names().any(name => name == decisions_name or is_readings_log(name))
     if has_log { fail Damaged { file: manifest_name } }
     return none
   }
 
   // A run that was killed may have left a manifest that a power cut could still undo.
-  io.sync(folder)
+  folder.sync()
 
   if contents.le32(0) is some(checksum) and checksum == crc.crc32c(0, contents[4..]) {
     if bytes.try_decode<Manifest>(contents[4..]) is some(manifest) { return manifest }
@@ -221,11 +230,11 @@ fn read_manifest(folder: Path) -> Manifest? {
   fail Damaged { file: manifest_name }
 }
 
-fn write_manifest(folder: Path, manifest: Manifest) {
-  claim if succeeds { io.save(durable: true) returned _ }
+fn write_manifest(folder: io.Folder, manifest: Manifest) {
+  claim if succeeds { io.Folder.save(durable: true) returned _ }
 
   contents = bytes.encode(manifest)
-  io.save(path_of(folder, manifest_name), concat([crc.crc32c(0, contents).le_bytes(), contents]))
+  folder.save(manifest_name, concat([crc.crc32c(0, contents).le_bytes(), contents]))
 }
 
 fn is_readings_log(name: Str) -> Bool {

@@ -16,14 +16,14 @@ fn forge(
   watches: Watches = Watches {},
   switches: List<Switch> = [],
 ) {
-  io.make_folders("home")
-  write_manifest("home", Manifest {
+  home = io.Folder.open_or_create("home")
+  write_manifest(home, Manifest {
     now: second(100),
     open,
     watches,
     switches,
-    readings: append_batch("home", "readings-0", Extent {}, readings),
-    decisions: append_batch("home", "decisions", Extent {}, decisions),
+    readings: append_batch(home, "readings-0", Extent {}, readings),
+    decisions: append_batch(home, "decisions", Extent {}, decisions),
   })
 }
 
@@ -97,9 +97,9 @@ test "a saved watch that's overdue, or whose next round's name is taken, is dama
 }
 
 test "a store whose log has a higher number is still read, and cleaned up" {
-  io.make_folders("home")
-  readings = append_batch("home", "readings-7", Extent {}, evidence)
-  write_manifest("home", Manifest { now: second(100), generation: 7, readings })
+  home = io.Folder.open_or_create("home")
+  readings = append_batch(home, "readings-7", Extent {}, evidence)
+  write_manifest(home, Manifest { now: second(100), generation: 7, readings })
 
   _ = change("home", (edit engine) => engine.apply(:cleanup(0s)))
   expect inspect("home").store.readings.all() == [evidence[1]]

@@ -2,20 +2,34 @@ import system { FakeDisk }
 
 with Fs, Disk, FileInfo, FileControl = FakeDisk.new()
 
-test "what follows the committed part is ignored, and then written over" {
-  expect read("log", Extent {}) == "".bytes
-  first = append("log", Extent {}, "one ")
-  _ = append("log", first, "never committed")
-  expect read("log", first) == "one ".bytes
+fn home() -> io.Folder { io.Folder.open_or_create("home") }
 
-  second = append("log", first, "two")
-  expect read("log", second) == "one two".bytes and io.read("log") == "one two".bytes
+test "what follows the committed part is ignored, and then written over" {
+  expect read(home(), "log", Extent {}) == "".bytes
+  first = append(home(), "log", Extent {}, "one ")
+  _ = append(home(), "log", first, "never committed")
+  expect read(home(), "log", first) == "one ".bytes
+
+  second = append(home(), "log", first, "two")
+  expect read(home(), "log", second) == "one two".bytes and home().read("log") == "one two".bytes
 }
 
 test "a committed part that is changed, short or missing is refused" {
-  extent = append("log", Extent {}, "one")
-  io.save("log", each("onE", "on", ""))
-  expect read("log", extent) is none
-  io.remove("log")
-  expect read("log", extent) is none
+  extent = append(home(), "log", Extent {}, "one")
+  home().save("log", each("onE", "on", ""))
+  expect read(home(), "log", extent) is none
+  home().remove("log")
+  expect read(home(), "log", extent) is none
+}
+
+test "a log may be a link to a file in the folder, but not to one outside it" {
+  first = append(home(), "log", Extent {}, "one ")
+  io.rename("home/log", "home/moved")
+  file_details.make_symlink("moved", "home/log")
+  expect read(home(), "log", append(home(), "log", first, "two")) == "one two".bytes
+
+  io.save("outside", "one ")
+  file_details.make_symlink("../outside", "home/stray")
+  expect append(home(), "stray", first, "two") fails io.Error { .. }
+  expect io.read("outside") == "one ".bytes
 }

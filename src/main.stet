@@ -21,7 +21,7 @@ type NoSuchWatch { name: Text }
 type LostOutput { cause: io.Error }
 
 // Only `disk.change` writes, so a new command can't get around its order.
-claim never uses files except [files.read, io.lock, io.sync, disk.change]
+claim never uses files except [files.read, io.Folder.lock, io.Folder.sync, disk.change]
 
 fn perform(command: Command) {
   match command {
