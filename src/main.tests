@@ -764,3 +764,65 @@ test "a range leaves a cited reading as evidence, and a later run can't pick a r
     expect run_script(decide("b", "grid")).contains("b picked grid=0 (1s old)")
   })
 }
+
+fn grid_block(head: Str, within: Str, takes: Str, timeout: Str, more: Str = "") -> Text {
+  "{head}\n{more}need grid within {within}\ntakes {takes}\ntimeout {timeout}\n"
+    + "if grid < 180 then run\notherwise rest\nend\n"
+}
+
+const out_of_step = "at 2027-01-07T19:00:00Z\nreading grid 0\nwait 5s\n"
+  + grid_block("watch gen", "10s", "6s", "50s", "every 1m\nfallback rest after 3\n")
+  + "wait 1s\n"
+
+test "a round whose reading can't last takes the next one that can" with scenarios {
+  with_tool(() => {
+    expect run_script(out_of_step + "reading grid 0\nwait 6s\n".repeat(2)) == """
+      2027-01-07T19:00:05Z gen#1 picked grid=0 (5s old)
+      2027-01-07T19:00:06Z gen#1 picked grid=0 (0s old)
+      2027-01-07T19:00:12Z gen#1 committed run
+      2027-01-07T19:00:12Z gen switched to run on gen#1
+
+      """
+  })
+}
+
+test "with a healthy meter, all of an hour's rounds commit" with scenarios {
+  with_tool(() => {
+    printed = run_script(out_of_step + "reading grid 0\nwait 6s\n".repeat(599))
+    expect printed.count("committed run") == 60
+    expect actions(printed) == ["19:00:12 gen switched to run on gen#1"]
+  })
+}
+
+test "one reading restarts and wakes transactions in the order in which they began" with scenarios {
+  script = "at 2027-01-07T19:00:00Z\nreading grid 0\nreading battery 40\nwait 5s\n"
+    + grid_block("decide first", "10s", "6s", "1m")
+    + grid_block("decide waits", "4s", "0s", "1m")
+    + grid_block("decide lasts", "10s", "5s", "1m")
+    + grid_block("decide late", "10s", "6s", "8s")
+    + grid_block("decide both", "10s", "6s", "1m", "need battery within 10s\napart 10s\n")
+    + "wait 3s\nreading grid 1 taken 2027-01-07T19:00:03Z\n"
+  with_tool(() => {
+    expect run_script(script) == """
+      2027-01-07T19:00:05Z first picked grid=0 (5s old)
+      2027-01-07T19:00:05Z waits waiting
+      2027-01-07T19:00:05Z lasts picked grid=0 (5s old)
+      2027-01-07T19:00:05Z late picked grid=0 (5s old)
+      2027-01-07T19:00:05Z both picked battery=40 (5s old), grid=0 (5s old)
+
+      """
+
+    expect run_script("reading grid 220 taken 2027-01-07T19:00:04Z\nwait 10s\n") == """
+      2027-01-07T19:00:08Z first picked grid=220 (4s old)
+      2027-01-07T19:00:08Z waits picked grid=220 (4s old)
+      2027-01-07T19:00:08Z late picked grid=220 (4s old)
+      2027-01-07T19:00:08Z waits committed rest
+      2027-01-07T19:00:10Z lasts committed run
+      2027-01-07T19:00:11Z both expired battery=40 (11s old), grid=0 (11s old)
+      2027-01-07T19:00:11Z both waiting
+      2027-01-07T19:00:13Z late timed out
+      2027-01-07T19:00:14Z first committed rest
+
+      """
+  })
+}
