@@ -65,6 +65,11 @@ pub type Engine {
   claim every pub method {
     if (old self).waits_rightly() { @waits_rightly() }
   }
+  // It works on a set that's sure to expire only while there's none that would last. Nor does a
+  // load check this, since an earlier version may have saved one that does.
+  claim every pub method {
+    if (old self).works_rightly() { @works_rightly() }
+  }
   // A transaction works on the best set that there was when it picked.
   claim every pub method { @has_best_sets_since(old self) }
   // It commits that very set when the work ends, unless the set or the deadline has expired by
@@ -109,6 +114,20 @@ spec fn Engine.waits_rightly(self) -> Bool {
 
 spec fn Transaction.waits_rightly(self, store: Store) -> Bool {
   @attempt is not none or @question.demand.has_no_set(store.readings, store.now)
+}
+
+spec fn Engine.works_rightly(self) -> Bool {
+  every transaction in @open { transaction.works_rightly(@store) }
+}
+
+spec fn Transaction.works_rightly(self, store: Store) -> Bool {
+  if @is_sure_to_expire() {
+    @question.demand.has_no_set(store.readings, store.now + @takes)
+  }
+}
+
+spec fn Transaction.is_sure_to_expire(self) -> Bool {
+  @attempt is some(attempt) and not @question.demand.is_compatible(attempt.evidence, attempt.ends)
 }
 
 // Each set that's being worked on, and that of each new decision, either was being worked on

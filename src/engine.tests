@@ -232,3 +232,29 @@ test "a round that's restarted by a range keeps its name, and still calls for it
       .last_items(3)
     == ["2: w#1 picks [0, 1]", "4: w#1 commits [0, 1]", "4: w switches to run"]
 }
+
+type Seconds = Int where 0 <= it <= 10
+
+test "while its sensors keep reporting, every round commits, whenever the watch was started" (
+  gap: Seconds,
+  offset: Seconds,
+  takes: Seconds,
+) {
+  // The timeout leaves just enough time to wait for the next readings, and then do the work.
+  interval = gap + 1
+  var engine = new_engine()
+  for now in 0..300 {
+    if now % interval == 0 {
+      for sensor in ["battery", "load"] { engine.apply(sample(sensor)) }
+    }
+
+    if now == offset {
+      engine.apply(watch("w", 30s, 1s * takes, 1s * (interval + takes)))
+    }
+
+    engine.apply(:wait(1s))
+  }
+
+  expect engine.store.decisions.size >= 9
+  expect not engine.events.any(event => event.happening is :timed_out(_))
+}

@@ -183,11 +183,19 @@ fn Model.work_on(edit self, edit job: Job) -> Bool {
   @now < job.deadline
 }
 
-// Every waiting job searches again, whatever has happened, and then each does what's due.
+// Whether the job's set will have expired when its work ends, and the best one now wouldn't.
+fn Model.has_set_that_lasts_better(self, job: Job) -> Bool {
+  job.set is some(set)
+    and not job.allows(set, job.ends)
+    and @best_set(job) is some(best)
+    and job.allows(best, @now + job.takes)
+}
+
+// Every job looks for a set again, whatever has happened, and then each does what's due.
 fn Model.settle(edit self) {
   var jobs = replace(edit @open, [])
   for edit job in jobs {
-    if job.set is none { @pick(edit job) }
+    if job.set is none or @has_set_that_lasts_better(job) { @pick(edit job) }
   }
 
   for edit job in jobs {
