@@ -29,6 +29,8 @@
 13. A cleanup of a range never removes another sensor's reading, or one that was taken outside the
     range.
 14. A run never changes a store other than the one that it read.
+15. No transaction goes on working on a set that's sure to expire, once a new reading has given it
+    one that would last.
 
 ## Other rules
 - The script moves the clock, and the machine's clock is never read. So a feed of live readings has
@@ -41,14 +43,20 @@
 - Both limits are inclusive: a reading that's exactly as old as allowed is fresh.
 - Among sets with the same oldest reading, the one with the newest reading of every sensor wins.
   There is always exactly one such set.
-- A set is the best one when it's picked. Newer readings that arrive during the work don't replace
-  it, unless it expires or a cleanup of a range removes one of its readings.
+- A set is the best one when it's picked, even if it can't last through the work. A newer reading
+  never replaces one that will last.
+- Whether a set lasts is judged at the end of the work, even if the deadline comes first. So a
+  transaction may start again with too little time left.
+- A transaction that an earlier version left on a set that's sure to expire, with a lasting one
+  already stored, starts again at the next reading that it could use in a lasting set, or else when
+  its work ends.
 - After a failed check at commit, the transaction searches again until its timeout.
 - What's due at a time happens before the script's lines at that time, in the order in which the
   transactions began. So a reading that arrives at a deadline is too late, though work that ends at
   the deadline commits.
 - A waiting transaction picks as soon as one reading completes a set, even if the next line has
-  another for the same instant. All that it wakes pick before any of them commits.
+  another for the same instant. All that it wakes or restarts pick in the order in which they began,
+  and before any of them commits.
 - A `decide` can't take longer than its timeout, need a sensor twice, or test a sensor before its
   `need` line.
 - A name can't be used while it's open or once it has committed. A timeout is printed but not

@@ -116,6 +116,8 @@ pub fn Demand.has_set_near(self, readings: Readings, new: Reading, now: Moment) 
     if @is_available(readings, rival, now) and rival.has(new) { result }
   }
 
+  claim if result { not @has_no_set(readings, now) }
+
   @could_use(new, now)
     and @search_between(readings, now, new.taken - @max_apart, new.taken + @max_apart) is not none
 }

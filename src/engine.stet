@@ -1,8 +1,9 @@
 // Runs transactions against a store, as the steps of a script add readings and move the clock.
 //
 // A transaction waits until there's a compatible set, works on that set for a while, and then
-// commits. If the store refuses the set by then, it starts again, as it does at once if a cleanup
-// of a range removes part of the set. It gives up at its deadline.
+// commits. If the store refuses the set by then, it starts again. It does so at once if a cleanup
+// of a range removes part of the set, or if the set is sure to expire and a new reading gives it
+// one that will last. It gives up at its deadline.
 // A watch begins one such transaction for each of its rounds.
 import time
 import ./demand { Span }
@@ -167,12 +168,6 @@ spec fn Engine.keeps_good_sets_of(self, before: Engine) -> Bool {
           and decision.evidence == attempt.evidence
           and decision.committed == attempt.ends)
     }
-  }
-}
-
-spec fn Engine.keeps_attempts_of(self, before: Engine) -> Bool {
-  before.open.size <= @open.size and every i, transaction in before.open {
-    transaction.attempt is none or @open[i] == transaction
   }
 }
 
@@ -413,6 +408,7 @@ fn note(edit events: List<Event>, at: Moment, take happening: Happening) {
 
 fn Engine.decide(edit self, plan: Plan) {
   require not @watches.reserves(plan.question.name)  // A script can't write such a name.
+  claim if (old self).works_rightly() { @works_rightly() }
 
   name = plan.question.name
   if @store.decisions.has(name) or @open.any(other => other.question.name == name) {
@@ -458,8 +454,10 @@ fn Engine.receive(edit self, reading: Reading) {
   }
 
   claim if (old self).waits_rightly() { @waits_rightly() }
+  claim if (old self).works_rightly() { @works_rightly() }
   claim @has_best_sets_since(old self)
-  claim @keeps_attempts_of(old self)
+  claim @open.size == old @open.size
+    and every i, before in old @open { @open[i].takes_reading_rightly(before, @store) }
 
   if not @store.add(reading) { return }
   note(edit @events, @store.now, :stored(reading))
@@ -469,16 +467,37 @@ fn Engine.receive(edit self, reading: Reading) {
     // Picking changes neither the store nor how many transactions are open.
     invariant identical(@store, added) and @open.size == old @open.size
     invariant every i in index..@open.size { @open[i] == (old @open)[i] }
+    invariant every i in 0..index { @open[i].takes_reading_rightly((old @open)[i], @store) }
     invariant if (old self).waits_rightly() {
       every i in 0..index { @open[i].waits_rightly(@store) }
     }
 
-    // One that's waiting had no compatible set, so any set that it has now includes this reading.
-    if @open[index].attempt is not none { continue }
-    if @open[index].question.demand.has_set_near(@store.readings, reading, @store.now) {
+    invariant if (old self).works_rightly() {
+      every i in 0..index { @open[i].works_rightly(@store) }
+    }
+
+    // It had no set that's fresh until then, so any such set that it has now includes this reading.
+    until = @open[index].seeks_set_until(@store.now) else continue
+    if @open[index].question.demand.has_set_near(@store.readings, reading, until) {
       _ = @pick(index)
     }
   }
+}
+
+// A new reading replaces a set only if that one is sure to expire, and the best one now will last.
+spec fn Transaction.takes_reading_rightly(self, before: Transaction, store: Store) -> Bool {
+  self == before
+    or (@is_restart_of(before, store)
+      and @attempt is not none
+      and (before.attempt is none or (before.is_sure_to_expire() and not @is_sure_to_expire())))
+}
+
+// How long a new set has to stay fresh for the transaction to take it. One that's waiting takes any
+// compatible set, and one whose own set will last takes none.
+fn Transaction.seeks_set_until(self, now: Moment) -> Moment? {
+  attempt = @attempt else return now
+  if @question.demand.expired(attempt.evidence, attempt.ends).is_empty() { return none }
+  now + @takes
 }
 
 // Starts an attempt, if there's a compatible set.
@@ -488,6 +507,7 @@ fn Engine.pick(edit self, index: Int) -> Bool {
     @open[index].attempt is some(attempt)
       and @open[index].question.demand.is_available(@store.readings, attempt.evidence, @store.now)
       and @open[index].question.demand.is_unbeaten(@store.readings, attempt.evidence, @store.now)
+      and @open[index].works_rightly(@store)
   }
 
   edit transaction = @open[index]
@@ -513,6 +533,7 @@ spec fn Engine.follows(self, before: Engine) -> Bool {
     and before.store.now <= @store.now
     and (every name, decision in before.store.decisions { @store.decisions.get(name) == decision })
     and (if before.waits_rightly() { @waits_rightly() })
+    and (if before.works_rightly() { @works_rightly() })
     and @has_best_sets_since(before)
     and @keeps_good_sets_of(before)
     and (every name: Text {
@@ -675,6 +696,8 @@ fn Engine.clean_up(edit self, max_age: Span) {
     @store.readings.holds(reading) == (old self).holds_after(:cleanup(max_age), reading)
   }
 
+  claim if (old self).works_rightly() { @works_rightly() }
+
   now = @store.now
   removed = @store.clean_up(
     max_age,
@@ -693,6 +716,7 @@ spec fn Transaction.has_lost_reading(self, before: Store, after: Store) -> Bool 
 spec fn Transaction.is_restart_of(self, before: Transaction, store: Store) -> Bool {
   self == Transaction { ..before, attempt: @attempt }
     and @waits_rightly(store)
+    and @works_rightly(store)
     and if @attempt is some(attempt) {
       attempt.ends == store.now + @takes
         and @question.demand.is_available(store.readings, attempt.evidence, store.now)
@@ -715,6 +739,7 @@ fn Engine.clean_up_range(edit self, range: SensorRange) {
   }
 
   claim if (old self).waits_rightly() { @waits_rightly() }
+  claim if (old self).works_rightly() { @works_rightly() }
   claim @has_best_sets_since(old self)
   claim @keeps_good_sets_of(old self)
 

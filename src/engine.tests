@@ -52,7 +52,9 @@ test "a late reading can complete a set" {
 test "a set that expires during the work is replaced, and the work is done again" {
   steps: List<Step> = [sample("battery"), sample("load"), :wait(8s), decide("a", takes: 3s)]
   expect story(steps + [:wait(1s), sample("battery"), sample("load"), :wait(1h)])
-    == ["8: a picks [0, 0]", "11: a loses [0]", "11: a picks [9, 9]", "14: a commits [9, 9]"]
+    == ["8: a picks [0, 0]", "9: a picks [9, 9]", "12: a commits [9, 9]"]
+  expect story(steps + [:wait(1s), :reading("load", 1, second(1)), :wait(5s)])[1..]
+    == ["11: a loses [0]", "11: a picks [0, 1]", "14: a loses [1]", "14: a waits"]
   expect story(steps + [:wait(1h)])
     == ["8: a picks [0, 0]", "11: a loses [0]", "11: a waits", "38: a times out"]
 }
@@ -257,4 +259,16 @@ test "while its sensors keep reporting, every round commits, whenever the watch 
 
   expect engine.store.decisions.size >= 9
   expect not engine.events.any(event => event.happening is :timed_out(_))
+}
+
+test "a transaction that an earlier version left on a set that can't last carries on" {
+  earlier = after([sample("battery"), sample("load"), :wait(8s), sample("battery"), sample("load")])
+  attempt = Attempt { evidence: [reading("battery", 0), reading("load", 0)], ends: second(11) }
+  stuck = Transaction { question: question("a"), takes: 3s, deadline: second(30), attempt }
+  var engine = Engine.resume(earlier.store, [stuck], Watches {}) else panic("only age spoils it")
+
+  // It starts again at the next reading that it could use, or else when its work ends.
+  (sensor, committed) = each(("load", 12), ("grid", 14))
+  for step in [Step.wait(1s), sample(sensor), :wait(1m)] { engine.apply(step) }
+  expect engine.store.decisions.get("a")?.committed == second(committed)
 }
