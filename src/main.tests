@@ -826,3 +826,14 @@ test "one reading restarts and wakes transactions in the order in which they beg
       """
   })
 }
+
+test "a block that takes longer than a reading may be old is a mistake" with scenarios {
+  input = "at 2027-01-07T19:00:00Z\nreading grid 0\nreading battery 40\n"
+    + grid_block("decide never", "10s", "11s", "1m", "need battery within 5m\napart 20s\n")
+  with_tool(() => {
+    expect run_command("run home", input: input) == CommandResult {
+      exit_code: 1,
+      stderr: "fresh: line 12: this `decide` takes longer than its `within` for grid\n",
+    }
+  })
+}
