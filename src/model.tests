@@ -74,6 +74,8 @@ fn Job.allows(self, set: [Sample], now: Int) -> Bool {
   set.all(a => @is_fresh(a, now) and set.all(b => a.taken - b.taken <= @apart))
 }
 
+fn Job.outlasts_a_want(self) -> Bool { @wants.any(want => want.age < @takes) }
+
 fn Job.action(self, set: [Sample]) -> Text {
   for index, rule in @rules {
     if rule.all(check => check.passes(set)) { return "act{index}" }
@@ -270,7 +272,9 @@ fn Model.decide(edit self, edit rng: random.Rng) -> Move {
   timeout = job.deadline - @now
   lines = "decide {job.name}\n{@job_lines(job)}end\n"
 
-  is_refused = job.takes > timeout or (@open + @committed).any(other => other.name == job.name)
+  is_refused = job.takes > timeout
+    or job.outlasts_a_want()
+    or (@open + @committed).any(other => other.name == job.name)
   if not is_refused {
     @start(edit job)
     @open.push(job)
@@ -318,6 +322,7 @@ fn Model.watch(edit self, edit rng: random.Rng) -> Move {
   for line in own_lines { lines.insert(rng.below(lines.size + 1), "{line}\n") }
 
   is_refused = repeat.period == 0
+    or repeat.job.outlasts_a_want()
     or @now + repeat.period < repeat.job.deadline
     or repeat.holds.any(hold => not repeat.job.can_give(hold.0, repeat.fallback))
     or @running.any(other => other.job.name == repeat.job.name)

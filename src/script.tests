@@ -1,4 +1,4 @@
-import ./samples { range, second }
+import ./samples { new_engine, range, second }
 
 fn steps(script: [u8]) -> List<Step> {
   var all = List<Step>()
@@ -285,4 +285,25 @@ test "a damaged script doesn't panic" (position: u16, new_byte: u8?) {
   index = Int(position) % script.size
   if new_byte is some(byte) { script[index] = byte } else { script.truncate(index) }
   _ = mistake(script)
+}
+
+type Seconds = Int where 0 <= it <= 5
+
+test "a block is accepted just if it can commit, given new readings as it begins" (
+  ages: (Seconds, Seconds),
+  takes: Seconds,
+  timeout: Seconds,
+) {
+  head = each("decide a", "watch a\nevery 1m")
+  lines = "need battery within {ages.0}s\nneed grid within {ages.1}s\napart 0s\notherwise rest\n"
+  block_that_takes = "{head}\ntakes {takes}s\n{lines}timeout {timeout}s\nend\n"
+
+  // To try even a block that's refused, its work is put in after it has been read.
+  var step = steps(block_that_takes.replace("takes {takes}s", ""))[0]
+  if edit step is :decide(plan) { plan.takes = 1s * takes }
+  if edit step is :watch(watch) { watch.plan.takes = 1s * takes }
+
+  var engine = new_engine()
+  for one in steps("reading battery 1\nreading grid 1\n") + [step, :wait(10s)] { engine.apply(one) }
+  expect (mistake(block_that_takes) == "no mistake") == (engine.store.decisions.size == 1)
 }
