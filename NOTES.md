@@ -57,8 +57,9 @@
 - A waiting transaction picks as soon as one reading completes a set, even if the next line has
   another for the same instant. All that it wakes or restarts pick in the order in which they began,
   and before any of them commits.
-- A `decide` can't take longer than its timeout, need a sensor twice, or test a sensor before its
-  `need` line.
+- A `decide` can't need a sensor twice, or test a sensor before its `need` line.
+- A `takes` that's too long is reported at the block's `end`. A block that an earlier version stored
+  with a `takes` above one of its `within` limits carries on, and never commits.
 - A name can't be used while it's open or once it has committed. A timeout is printed but not
   stored, and frees the name.
 - A `watch` follows a `decide`'s rules, and its own lines may go anywhere among the others. `every`

@@ -837,3 +837,27 @@ test "a block that takes longer than a reading may be old is a mistake" with sce
     }
   })
 }
+
+// An earlier version wrote this, in hex, for a watch `w` with `within 1s` and `takes 2s`. Its first
+// round was waiting.
+const manifest_with_hopeless_watch =
+  "23952529873604e0069717e6443b9f46b2bdfe0060a104894b8d6490ae14de1a404b4ce083df30bf"
+    + "347b7a43772331822f27e2f7604372756e82834c3ec0a1022222cdb51a40420f4467726964001a80"
+    + "841e82ed8032a362417701a103d26f9fed30f01a80969884b770d970cddec7f560837e1490ae14de"
+    + "1a404b4c83df30bf347b7a4177822f27e2f7604372756e82834c3ec0a1022222cdb51a40420f4467"
+    + "726964001a80841e1a809698e0008287abfcfa0000008287abfcfa0000"
+
+test "a stored block that can never commit carries on" with scenarios {
+  with_tool(() => {
+    write_file("home/manifest", codec.from_hex(manifest_with_hopeless_watch) else panic("it's hex"))
+    expect run_script("reading grid 0\nwait 1s\nreading grid 1\nwait 9s\n").lines() == [
+      "1970-01-01T00:00:00Z w#1 picked grid=0 (0s old)",
+      "1970-01-01T00:00:02Z w#1 expired grid=0 (2s old)",
+      "1970-01-01T00:00:02Z w#1 picked grid=1 (1s old)",
+      "1970-01-01T00:00:04Z w#1 expired grid=1 (3s old)",
+      "1970-01-01T00:00:04Z w#1 waiting",
+      "1970-01-01T00:00:05Z w#1 timed out",
+      "1970-01-01T00:00:10Z w#2 waiting",
+    ]
+  })
+}

@@ -214,6 +214,10 @@ fn Draft.plan(self) -> Plan {
     fail invalid("this `{@block.name}` takes longer than its timeout")
   }
 
+  if needs.first_where(need => takes > need.max_age) is some(need) {
+    fail invalid("this `{@block.name}` takes longer than its `within` for {need.sensor}")
+  }
+
   demand = Demand { needs, max_apart: @apart else 0s }
   question = Question { name: @name, demand, policy: Policy { rules: @rules, otherwise } }
   Plan { question, takes, timeout }
