@@ -861,3 +861,42 @@ test "a stored block that can never commit carries on" with scenarios {
     ]
   })
 }
+
+fn too_far_at(line: Int, now: Str) -> CommandResult {
+  CommandResult {
+    exit_code: 1,
+    stderr: "fresh: line {line}: the clock is at {now}, and `at` can't move it forward by more than "
+      + "90 days. If you mean to, use `wait`\n",
+  }
+}
+
+test "a wrong year is a mistake, so the right time still works and the readings stay"
+    with scenarios {
+  with_tool(() => {
+    _ = run_script("at 2027-01-07T19:00:00Z\nreading grid 0\n")
+    expect run_command("run home", input: "at 2072-01-07T19:01:00Z\n")
+      == too_far_at(1, "2027-01-07T19:00:00Z")
+    expect run_script("at 2027-01-07T19:01:00Z\ncleanup 30d\n")
+      == "2027-01-07T19:01:00Z cleanup removed 0 readings, kept 1\n"
+  })
+}
+
+test "`at` may go any distance from 1970 and then 90 days, and `wait` may go further"
+    with scenarios {
+  with_tool(() => {
+    expect run_script("""
+      wait 5s
+      at 2027-01-07T19:00:00Z
+      reading grid 0
+      at 2027-04-07T19:00:00Z
+      wait 100d
+      reading grid 220
+      cleanup 200d
+
+      """)
+      == "2027-07-16T19:00:00Z cleanup removed 0 readings, kept 2\n"
+
+    input = "reading load 900\nat 2027-10-14T19:00:00.000001Z\ncleanup 30d\n"
+    expect run_command("run home", input: input) == too_far_at(2, "2027-07-16T19:00:00Z")
+  })
+}
