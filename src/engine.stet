@@ -246,6 +246,11 @@ pub fn Engine.apply(edit self, step: Step) {
     every running in @watches.running { @store.now < running.next_round }
   }
 
+  // Once the clock is past 1970, only a `wait` can move it by more than 90 days.
+  claim if step is not :wait(_) and is_past_1970(old @store.now) {
+    @store.now - old @store.now <= 24h * 90
+  }
+
   // A switch has only one way into the store, where it's proved to have a cause.
   claim never uses Store.call_for except [Engine.call_for]
 
@@ -316,6 +321,8 @@ spec fn Engine.refuses(self, step: Step) -> Bool {
 spec fn Engine.is_watching(self, name: Text) -> Bool {
   any running in @watches.running { running.watch.plan.question.name == name }
 }
+
+spec fn is_past_1970(moment: Moment) -> Bool { moment.seconds() >= 365 * 86_400 }
 
 spec fn is_past_year_9999(moment: Moment) -> Bool { moment.seconds() >= 253_402_300_800 }
 
