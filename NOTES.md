@@ -31,12 +31,15 @@
 14. A run never changes a store other than the one that it read.
 15. No transaction goes on working on a set that's sure to expire, once a new reading has given it
     one that would last.
+16. No `at` moves the clock back, or forward by more than 90 days once it's past 1970.
 
 ## Other rules
 - The script moves the clock, and the machine's clock is never read. So a feed of live readings has
   to send the time with them.
 - A new store's clock is at the start of 1970. It never goes back, and neither it, a deadline nor
   a watch's next round can pass the year 9999.
+- The 90 days are 2160 hours, and exactly that is allowed. The limit is for each `at`, and starts
+  once the clock reaches 1971 in UTC. So a new store's first date isn't checked.
 - Times count in microseconds, and are printed in UTC. Anything finer is dropped from a time, and
   ages and distances are judged on the times as stored. In a duration it's a mistake, unless it's
   under a nanosecond. Leap seconds aren't counted, and 23:59:60 is read as the second after it.

@@ -12,6 +12,10 @@ import ./store { Decision, Question, Refusal, Store }
 import ./switches { Switch }
 import ./watches { Watch, Watches }
 
+// How far an `at` may move the clock, once that has been set. A new store's is in 1970.
+const max_jump_days = 90
+const start_of_1971 = Moment.from_seconds(31_536_000)
+
 pub data Plan { question: Question, takes: Span, timeout: Span }
 
 pub type Step =
@@ -274,7 +278,7 @@ pub fn Engine.apply(edit self, step: Step) {
   }
 
   match step {
-    :at(moment) => @advance(moment)
+    :at(moment) => @advance(@time_within_reach(moment))
     :wait(span) => @advance(@time_after(span))
     :reading(sensor, value, taken) =>
       @receive(Reading { sensor, value, taken: taken else @store.now })
@@ -304,7 +308,7 @@ pub fn Engine.apply(edit self, step: Step) {
 
 spec fn Engine.refuses(self, step: Step) -> Bool {
   match step {
-    :at(moment) => moment < @store.now or @watches.refuses_time(moment)
+    :at(moment) => moment < @store.now or @refuses_later_time(moment)
     :wait(span) => is_past_year_9999(@store.now + span) or @watches.refuses_time(@store.now + span)
     :reading(sensor, value, taken) => (taken else @store.now) > @store.now
       or (@store.readings.value_at(sensor, taken else @store.now) is some(other) and other != value)
@@ -316,6 +320,10 @@ spec fn Engine.refuses(self, step: Step) -> Bool {
     :unwatch(name) => not @is_watching(name)
     :cleanup(_) | :cleanup_range(_) => false
   }
+}
+
+spec fn Engine.refuses_later_time(self, moment: Moment) -> Bool {
+  (is_past_1970(@store.now) and moment - @store.now > 24h * 90) or @watches.refuses_time(moment)
 }
 
 spec fn Engine.is_watching(self, name: Text) -> Bool {
@@ -400,6 +408,15 @@ pub fn Engine.changes(self) -> Changes {
 
   if replaces_readings { readings = @store.readings.all() }
   Changes { readings, replaces_readings, decisions }
+}
+
+// The clock can't be put back, so a date that's far ahead is taken for a slip.
+fn Engine.time_within_reach(self, moment: Moment) -> Moment {
+  if @store.now >= start_of_1971 and moment - @store.now > 24h * max_jump_days {
+    fail Refusal.jump_too_far(@store.now, max_jump_days)
+  }
+
+  moment
 }
 
 fn Engine.time_after(self, span: Span) -> Moment {

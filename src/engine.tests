@@ -272,3 +272,12 @@ test "a transaction that an earlier version left on a set that can't last carrie
   for step in [Step.wait(1s), sample(sensor), :wait(1m)] { engine.apply(step) }
   expect engine.store.decisions.get("a")?.committed == second(committed)
 }
+
+test "`at` is limited from the first instant of 1971, and before a watch's rounds are counted" {
+  new_year = time.parse("1971-01-01T00:00:00Z") else panic("it's a time")
+  far = new_year + 24h * 90 + 1us
+  expect after([:at(new_year - 1us), :at(far)]).store.now == far
+  expect after([:at(new_year), :at(far - 1us)]).store.now == far - 1us
+  expect after([:at(new_year), :at(far)]) fails Refusal.jump_too_far(_, _)
+  expect after([:at(new_year), watch("w"), :at(far)]) fails Refusal.jump_too_far(_, _)
+}

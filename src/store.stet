@@ -61,6 +61,7 @@ spec fn is_backed(switch: Switch, decisions: [Decision], now: Moment) -> Bool {
 
 pub type Refusal =
   | clock_goes_back(now: Moment)
+  | jump_too_far(now: Moment, max_days: Int)
   | time_out_of_range
   | future_reading(now: Moment)
   | conflicting_reading
@@ -74,6 +75,8 @@ Refusal is Shown {
   fn text(self) -> Text {
     match self {
       :clock_goes_back(now) => "the clock is at {time.Timestamp.of(now)}, and can't go back"
+      :jump_too_far(now, max_days) => "the clock is at {time.Timestamp.of(now)}, and `at` can't "
+        + "move it forward by more than {max_days} days. If you mean to, use `wait`"
       :time_out_of_range => "that goes past the year 9999"
       :future_reading(now) =>
         "the clock is at {time.Timestamp.of(now)}, which is before this reading was taken"
