@@ -131,3 +131,27 @@ test "whenever its folder is swapped, a command that reads shows one store or th
     expect whole.has(run_meddled("decisions home", "", operation, () => swap.perform()))
   })
 }
+
+// As `cp -al` does.
+pub fn link_copy(from: Path, to: Path) {
+  main_host().run_function(() => {
+    io.make_folders(to)
+    for name in io.list_names(from) { file_details.make_hard_link("{from}/{name}", "{to}/{name}") }
+  })
+}
+
+test "a store and a copy that's made of hard links each keep only their own new reading"
+    with scenarios {
+  scenarios.run(main.main, autostart: false, () => {
+    _ = run_script("home", "reading battery 40\n")
+    link_copy("home", "copy")
+    _ = run_script("home", "reading grid 0\n")
+    _ = run_script("copy", "reading load 900\n")
+
+    taken = "taken 1970-01-01T00:00:00Z\n"
+    expect run_command("readings home")
+      == CommandResult { stdout: "battery 40 {taken}grid 0 {taken}" }
+    expect run_command("readings copy")
+      == CommandResult { stdout: "battery 40 {taken}load 900 {taken}" }
+  })
+}
