@@ -2,7 +2,9 @@
 import file_details
 import io
 import sim
-import server/scenarios { CommandResult, main_host, run_command }
+import server/scenarios {
+  CommandResult, check_all_or_nothing, check_concurrent, main_host, run_command,
+}
 import ./main
 
 // Stores a reading and commits a decision on it.
@@ -132,11 +134,12 @@ test "whenever its folder is swapped, a command that reads shows one store or th
   })
 }
 
-// As `cp -al` does.
+// As `cp -al` and then `sync` do.
 pub fn link_copy(from: Path, to: Path) {
   main_host().run_function(() => {
     io.make_folders(to)
     for name in io.list_names(from) { file_details.make_hard_link("{from}/{name}", "{to}/{name}") }
+    io.sync(to)
   })
 }
 
@@ -154,4 +157,52 @@ test "a store and a copy that's made of hard links each keep only their own new 
     expect run_command("readings copy")
       == CommandResult { stdout: "battery 40 {taken}load 900 {taken}" }
   })
+}
+
+// A copy that's made during a cleanup has both logs of readings, and uses only one.
+test "whenever a copy is made of hard links, each store goes on with only its own work"
+    with scenarios {
+  (script, operation) = (each(Script.all), each(1..=max_operations))
+  (first, second) = each(("home", "copy"), ("copy", "home"))
+  scenarios.run(main.main, autostart: false, () => {
+    for folder in ["home", "home_twin", "copy_twin"] { _ = run_script(folder, work("old")) }
+    expect run_meddled("run home", script.text, operation, () => link_copy("home", "copy"))
+      == run_script("home_twin", script.text)
+    if contents("copy") != contents("copy_twin") { _ = run_script("copy_twin", script.text) }
+
+    for folder in [first, second, "{first}_twin", "{second}_twin"] {
+      _ = run_script(folder, Script.clean_up.text + work(folder[..4]))
+    }
+
+    for folder in [first, second] { expect contents(folder) == contents("{folder}_twin") }
+  })
+}
+
+const both_stores: List<Text> = [
+  "readings home", "decisions home", "readings copy", "decisions copy",
+]
+
+fn with_copy(scene: fn()) {
+  scenarios.run(main.main, autostart: false, () => {
+    _ = run_script("home", work("old"))
+    link_copy("home", "copy")
+    scene()
+  })
+}
+
+test "whatever fails, a run that shares its logs with a copy is all or nothing" with scenarios {
+  with_copy(() => check_all_or_nothing("run copy", input: work("new"), reads: both_stores))
+}
+
+test "runs at once in a store and its copy act as if one ran after the other" with scenarios {
+  other = each(Script.all)
+  with_copy(
+    () => check_concurrent(
+      "run home",
+      "run copy",
+      reads: both_stores,
+      first_input: work("new"),
+      second_input: other.text,
+    )
+  )
 }

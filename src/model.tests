@@ -6,6 +6,7 @@ import time
 import server/scenarios {
   CommandResult, power_loss, read_file, read_file_bytes, run_command, write_file,
 }
+import ./folders { link_copy }
 import ./main
 import ./report
 import ./samples { new_engine }
@@ -503,12 +504,12 @@ fn Model.contents(self) -> List<CommandResult> {
   [@status(), @readings(), @decisions(), @switches()].map(stdout => CommandResult { stdout })
 }
 
-fn saved_contents() -> List<CommandResult> {
-  ["status", "readings", "decisions", "switches"].map(command => run_command("{command} home"))
+fn saved_contents(folder: Str = "home") -> List<CommandResult> {
+  ["status", "readings", "decisions", "switches"].map(command => run_command("{command} {folder}"))
 }
 
-fn run_valid_script(edit model: Model, edit rng: random.Rng) {
-  result = run_command("run home", input: model.valid_script(edit rng))
+fn run_valid_script(edit model: Model, edit rng: random.Rng, folder: Str = "home") {
+  result = run_command("run {folder}", input: model.valid_script(edit rng))
   expect result == CommandResult { stdout: replace(edit model.printed, "") }
 }
 
@@ -633,5 +634,24 @@ test "whatever fails, any script is all or nothing, and the next one carries on 
 
     run_valid_script(edit model, edit rng)
     expect saved_contents() == model.contents()
+  })
+}
+
+test "among copies that are made of hard links, a run changes only its own" (seed: u64)
+    with scenarios {
+  var rng = random.new(seed)
+  var models: List<Model> = [Model { tick: 1s }]
+  scenarios.run(main.main, autostart: false, () => {
+    for _ in 0..10 {
+      index = rng.below(models.size)
+      run_valid_script(edit models[index], edit rng, "store{index}")
+      if rng.below(3) == 0 {
+        link_copy("./store{index}", "./store{models.size}")
+        models.push(models[index])
+      }
+
+      if rng.below(3) == 0 { power_loss() }
+      for at, model in models { expect saved_contents("store{at}") == model.contents() }
+    }
   })
 }
