@@ -37,7 +37,7 @@ fn files_in(folder: Path) -> List<(Text, List<u8>)> {
 }
 
 // No command has this many file operations.
-const max_operations = 150
+const max_operations = 70
 
 // Runs the command, and does `meddle` just before one of its file operations, or else after it.
 fn run_meddled(

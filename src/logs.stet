@@ -23,11 +23,22 @@ pub fn read(folder: io.Folder, name: Str, committed: Extent) -> List<u8>? {
 pub fn append(folder: io.Folder, name: Str, committed: Extent, more: [u8]) -> Extent {
   claim if succeeds { io.Appender.sync returned _ }
 
-  var log = folder.open_appender(target_of(folder, name))
+  target = target_of(folder, name)
+  unshare(folder, target, committed)
+  var log = folder.open_appender(target)
   log.cut_to(committed.size)
   log.add(more)
   log.sync()
   Extent { size: log.size, checksum: crc.crc32c(committed.checksum, more) }
+}
+
+// A log that has another hard link may be another store's too, which may have committed more of it.
+// So it's replaced by a copy. A link that's made after this is safe, since that store can't have
+// committed more than this one.
+fn unshare(folder: io.Folder, name: Str, committed: Extent) {
+  if file_details.metadata_in(folder, name) is some(file) and file.links > 1 {
+    folder.save(name, read(folder, name, committed) else fail folder.error(name, :changed))
+  }
 }
 
 // A log may be a symbolic link to a file elsewhere in the folder, which a Folder doesn't follow.

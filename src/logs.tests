@@ -33,3 +33,16 @@ test "a log may be a link to a file in the folder, but not to one outside it" {
   expect append(home(), "stray", first, "two") fails io.Error { .. }
   expect io.read("outside") == "one ".bytes
 }
+
+test "a log with another hard link is copied once, with its mode, and the other stays as it was" {
+  first = append(home(), "log", Extent {}, "one ")
+  _ = append(home(), "log", first, "theirs")
+  file_details.chmod("home/log", 0o600)
+  file_details.make_hard_link("home/log", "other")
+
+  second = append(home(), "log", first, "two ")
+  own = file_details.metadata_in(home(), "log") else panic("it was just written")
+  _ = append(home(), "log", second, "three")
+  expect io.read("home/log") == "one two three".bytes and io.read("other") == "one theirs".bytes
+  expect own.mode == 0o600 and home().stat("log")?.inode == own.inode
+}
