@@ -900,3 +900,25 @@ test "`at` may go any distance from 1970 and then 90 days, and `wait` may go fur
     expect run_command("run home", input: input) == too_far_at(2, "2027-07-16T19:00:00Z")
   })
 }
+
+test "`at least` moves the clock only forward, and no further than `at` may" with scenarios {
+  script = "at least 2027-07-16T19:00:02Z\nreading grid 0 taken 2027-07-16T19:00:02Z\n"
+    + grid_block("decide gen", "10s", "2s", "1m", "need load within 10s\napart 5s\n")
+    + "at least 2027-07-16T19:00:01Z\nreading load 1650 taken 2027-07-16T19:00:01Z\n"
+    + "at least 2027-07-16T19:00:02Z\nat least 2027-07-16T20:00:05+01:00\ncleanup 200d\n"
+  with_tool(() => {
+    _ = run_script("at 2027-04-07T19:00:00Z\nreading grid 0\nwait 100d\nreading grid 220\n")
+    expect run_script(script) == """
+      2027-07-16T19:00:02Z gen waiting
+      2027-07-16T19:00:02Z gen picked load=1650 (1s old), grid=0 (0s old)
+      2027-07-16T19:00:04Z gen committed run
+      2027-07-16T19:00:05Z cleanup removed 0 readings, kept 4
+
+      """
+
+    wrong_year = "at least 2072-07-16T19:00:06Z\nreading grid 0 taken 2072-07-16T19:00:06Z\n"
+    expect run_command("run home", input: wrong_year) == too_far_at(1, "2027-07-16T19:00:05Z")
+    expect run_command("run home", input: "at 2027-07-16T19:00:04Z\n").stderr
+      .ends_with("can't go back\n")
+  })
+}
