@@ -220,3 +220,32 @@ test "a cleanup of a range and another command at once act as if one ran after t
   other = each("run home finish", "run home mend", "readings home")
   with_false_reading(() => check_concurrent("run home mend", other, reads: reads))
 }
+
+// What a meter sends, for a reading that's taken so many seconds after 19:00.
+fn meter_script(sensor: Str, seconds: Int) -> Text {
+  time = "2027-01-07T19:00:{seconds.zero_pad(2)}Z"
+  "at least {time}\nreading {sensor} 1 taken {time}\n"
+}
+
+type Seconds = Int where 0 <= it < 60
+
+test "meters that send their own readings lose none, in whatever order they get their turns" (
+  times: List<Seconds>,
+) with scenarios {
+  with_scripts(() => {
+    for meter, seconds in times {
+      expect run_command("run home", input: meter_script("m{meter}", seconds)).exit_code == 0
+    }
+
+    latest = times.max() else return
+    expect run_command("status home").stdout.lines()[..2]
+      == ["clock 2027-01-07T19:00:{latest.zero_pad(2)}Z", "readings {times.size}"]
+  })
+}
+
+test "two meters can send their readings at once" with scenarios {
+  (grid, load) = (meter_script("grid", 2), meter_script("load", each(1, 3)))
+  with_store(() => {
+    check_concurrent("run home", "run home", reads: reads, first_input: grid, second_input: load)
+  })
+}

@@ -226,7 +226,12 @@ fn Repeat.is_due(self, now: Int) -> Bool { (now - @started) % @period == 0 }
 fn Model.move_clock(edit self, edit rng: random.Rng) -> Move {
   count = rng.below(6) - 1
   if count < 0 {
-    return Move { lines: "at {@time(@now - 1)}\n", is_refused: true }
+    is_plain = rng.below(2) == 0
+    earlier = @time(@now - 1 - rng.below(3))
+    return Move {
+      lines: "{if is_plain { "at" } else { "at least" }} {earlier}\n",
+      is_refused: is_plain,
+    }
   }
 
   for _ in 0..count {
@@ -235,7 +240,8 @@ fn Model.move_clock(edit self, edit rng: random.Rng) -> Move {
     for repeat in @running.filter(one => one.is_due(@now)) { @begin_round(repeat) }
   }
 
-  Move { lines: if rng.below(2) == 0 { "wait {@span(count)}\n" } else { "at {@time(@now)}\n" } }
+  forms: List<Text> = ["wait {@span(count)}\n", "at {@time(@now)}\n", "at least {@time(@now)}\n"]
+  Move { lines: forms[rng.below(forms.size)] }
 }
 
 fn Model.read(edit self, edit rng: random.Rng) -> Move {
