@@ -31,7 +31,8 @@
 14. A run never changes a store other than the one that it read.
 15. No transaction goes on working on a set that's sure to expire, once a new reading has given it
     one that would last.
-16. No `at` moves the clock back, or forward by more than 90 days once it's past 1970.
+16. No `at`, in either form, moves the clock back, or forward by more than 90 days once it's past
+    1970.
 
 ## Other rules
 - The script moves the clock, and the machine's clock is never read. So a feed of live readings has

@@ -20,6 +20,7 @@ pub data Plan { question: Question, takes: Span, timeout: Span }
 
 pub type Step =
   | at(Moment)
+  | at_least(Moment)
   | wait(Span)
   | reading(sensor: Text, value: Value, taken: Moment?)
   | decide(Plan)
@@ -246,7 +247,7 @@ pub fn Engine.apply(edit self, step: Step) {
     every open in @open { @store.now < open.due() }
   }
 
-  claim if succeeds and step is :at(_) | :wait(_) {
+  claim if succeeds and (step is :at(_) | :wait(_) or old @store.now < @store.now) {
     every running in @watches.running { @store.now < running.next_round }
   }
 
@@ -279,6 +280,7 @@ pub fn Engine.apply(edit self, step: Step) {
 
   match step {
     :at(moment) => @advance(@time_within_reach(moment))
+    :at_least(moment) => if moment > @store.now { @advance(@time_within_reach(moment)) }
     :wait(span) => @advance(@time_after(span))
     :reading(sensor, value, taken) =>
       @receive(Reading { sensor, value, taken: taken else @store.now })
@@ -309,6 +311,7 @@ pub fn Engine.apply(edit self, step: Step) {
 spec fn Engine.refuses(self, step: Step) -> Bool {
   match step {
     :at(moment) => moment < @store.now or @refuses_later_time(moment)
+    :at_least(moment) => moment > @store.now and @refuses_later_time(moment)
     :wait(span) => is_past_year_9999(@store.now + span) or @watches.refuses_time(@store.now + span)
     :reading(sensor, value, taken) => (taken else @store.now) > @store.now
       or (@store.readings.value_at(sensor, taken else @store.now) is some(other) and other != value)
@@ -337,6 +340,7 @@ spec fn is_past_year_9999(moment: Moment) -> Bool { moment.seconds() >= 253_402_
 spec fn Engine.clock_after(self, step: Step) -> Moment {
   match step {
     :at(moment) => moment
+    :at_least(moment) => max(@store.now, moment)
     :wait(span) => @store.now + span
     :reading(_, _, _) | :decide(_) | :watch(_) | :unwatch(_) | :cleanup(_) | :cleanup_range(_) =>
       @store.now
@@ -355,7 +359,7 @@ spec fn Engine.holds_after(self, step: Step, reading: Reading) -> Bool {
         or reading.taken < range.from
         or reading.taken > range.to
         or @store.cites(reading))
-    :at(_) | :wait(_) | :decide(_) | :watch(_) | :unwatch(_) => is_held
+    :at(_) | :at_least(_) | :wait(_) | :decide(_) | :watch(_) | :unwatch(_) => is_held
   }
 }
 

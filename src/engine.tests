@@ -281,3 +281,12 @@ test "`at` is limited from the first instant of 1971, and before a watch's round
   expect after([:at(new_year), :at(far)]) fails Refusal.jump_too_far(_, _)
   expect after([:at(new_year), watch("w"), :at(far)]) fails Refusal.jump_too_far(_, _)
 }
+
+test "`at least` begins rounds and is limited as `at` is, and does nothing for any earlier time" {
+  steps = [watch("a", 1s, timeout: 0s)]
+  expect story(steps + [:at_least(second(3))]) == story(steps + [:at(second(3))])
+  expect after(steps + [:at_least(second(100_001))]) fails Refusal.too_many_rounds(_, _)
+
+  unmoved = after(steps + [:at_least(second(each(0, -1, -60_000_000_000)))])
+  expect unmoved.store.now == second(0) and unmoved.events == after(steps).events
+}

@@ -100,7 +100,8 @@ fn read_line(line: [u8], number: Int, edit draft: Draft?) -> Step? {
   }
 
   match words {
-    ["at", when] => :at(read_time(when))
+    ["at", when] if when != "least" => :at(read_time(when))
+    ["at", "least", when] => :at_least(read_time(when))
     ["wait", span] => :wait(read_span(span))
     ["reading", sensor, value] => :reading(read_name(sensor), read_value(value), none)
     ["reading", sensor, value, "taken", when] =>
@@ -119,7 +120,7 @@ fn read_line(line: [u8], number: Int, edit draft: Draft?) -> Step? {
 }
 
 table step_form(word: Str) -> Str {
-  "at"      => "`at TIME`"
+  "at"      => "`at TIME` or `at least TIME`"
   "wait"    => "`wait DURATION`"
   "reading" => "`reading SENSOR VALUE` or `reading SENSOR VALUE taken TIME`"
   "cleanup" => "`cleanup DURATION` or `cleanup SENSOR from TIME to TIME`"

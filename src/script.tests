@@ -88,7 +88,9 @@ test "a mistake in a step" {
     == "2: expected at, wait, reading, decide, watch, unwatch or cleanup"
   expect mistake("wait 5 s\n") == "1: expected `wait DURATION`"
   expect mistake("wait -5s\n").starts_with("1: expected a duration")
-  expect mistake("at 2027-01-07T18:00:00\n").starts_with("1: expected a time")
+  expect mistake("{each("at", "at least")} 2027-01-07T18:00:00\n").starts_with("1: expected a time")
+  expect mistake("at {each("least", "most 2027-01-07T18:00:00Z")}\n")
+    == "1: expected `at TIME` or `at least TIME`"
   expect mistake("reading a {each("NaN", "0.0000001", "1e13")}\n")
     .starts_with("1: expected a number")
   expect mistake("reading a\u{1b} 1\n") == "1: a name can't have a control character"
