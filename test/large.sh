@@ -35,6 +35,26 @@ awk -v decide="$decide" 'BEGIN {
 }' | "$PROGRAM" run turns > out
 expect_line '1970-01-12T13:46:40Z patient committed rest'
 
+# The same, for one that's working on a set that can't last.
+awk 'BEGIN {
+  print "reading load 1\nreading battery 1\nwait 1s\ndecide doomed\nneed load within 30d"
+  print "need battery within 30d\napart 100ms\ntakes 30d\ntimeout 60d\notherwise rest\nend"
+  for (i = 0; i < 500000; i++) print "wait 1s\nreading load 1\nwait 1s\nreading battery 1"
+  print "reading load 1\nat least 1970-03-01T00:00:00Z"
+}' | "$PROGRAM" run doomed > out
+[ "$(wc -l < out)" -eq 3 ]
+expect_line '1970-02-11T13:46:41Z doomed committed rest'
+
+# That store and a copy that's made of hard links each take a reading of their own.
+cp -al doomed twin
+for store in doomed twin; do echo "reading $store 1" | "$PROGRAM" run "$store"; done
+for store in doomed twin; do
+  "$PROGRAM" readings "$store" | grep -v '^load\|^battery' > out
+  [ "$(cat out)" = "$store 1 taken 1970-03-01T00:00:00Z" ]
+  "$PROGRAM" status "$store" > out
+  expect_line 'readings 1000004'
+done
+
 # The readings arrive newest first.
 awk 'BEGIN {
   print "wait 1s"
