@@ -1,11 +1,7 @@
 # Notes
 
 ## Open questions
-- What should happen to a false reading that a stored decision already cites? The ticket for
-  `cleanup SENSOR from TIME to TIME` removes all of a range, but rules 4 and 5 keep a decision's
-  evidence, and they win. So such a reading stays, and counts as kept. It's still listed, its value
-  can't be replaced, and a later decision can still pick it while it's fresh. To stop that, the
-  store would need a way to mark a reading as false while keeping it as evidence.
+None.
 
 ## Rules that must always hold
 1. No decision commits on an expired reading.
