@@ -922,3 +922,150 @@ test "`at least` moves the clock only forward, and no further than `at` may" wit
       .ends_with("can't go back\n")
   })
 }
+
+const dusk = """
+  at 2027-01-07T19:00:00+01:00
+  reading battery 28
+  reading load 1400
+  wait 5s
+  reading load 1650.50
+  wait 10s
+  reading load 1700
+  decide gen
+    need battery within 1m
+    need load within 20s
+    apart 5s
+    takes 5s
+    timeout 1m
+    if battery >= 30 then rest
+    if battery <= 28 and load > 1650 then run
+    otherwise shed
+  end
+  decide fan
+    need solar within 1s
+    timeout 2s
+    otherwise spin
+  end
+  wait 10s
+  reading solar 0
+  decide fan  # The timeout has freed this name.
+    need solar within 0s
+    timeout 0s
+    if solar = 0 then stop
+    otherwise spin
+  end
+  cleanup 0s
+
+  """
+
+test "a decision commits exactly at its limits, and a timeout frees its name" with scenarios {
+  with_tool(() => {
+    expect run_script(dusk) == """
+      2027-01-07T18:00:15Z gen picked battery=28 (15s old), load=1650.5 (10s old)
+      2027-01-07T18:00:15Z fan waiting
+      2027-01-07T18:00:17Z fan timed out
+      2027-01-07T18:00:20Z gen committed run
+      2027-01-07T18:00:25Z fan picked solar=0 (0s old)
+      2027-01-07T18:00:25Z fan committed stop
+      2027-01-07T18:00:25Z cleanup removed 2 readings, kept 3
+
+      """
+
+    expect run_command("decisions home").stdout == """
+      gen: run, committed 2027-01-07T18:00:20Z
+        battery 28 taken 2027-01-07T18:00:00Z, 20s old, limit 60s
+        load 1650.5 taken 2027-01-07T18:00:05Z, 15s old, limit 20s
+        5s apart, limit 5s
+        if battery >= 30 then rest
+        if battery <= 28 and load > 1650 then run
+        otherwise shed
+      fan: stop, committed 2027-01-07T18:00:25Z
+        solar 0 taken 2027-01-07T18:00:25Z, 0s old, limit 0s
+        0s apart, limit 0s
+        if solar = 0 then stop
+        otherwise spin
+
+      """
+
+    expect run_command("switches home gen")
+      == CommandResult { exit_code: 1, stderr: "fresh: no watch has ever been named gen\n" }
+  })
+}
+
+test "a cited reading can be repeated and picked after a range, but not given another value"
+    with scenarios {
+  with_tool(() => {
+    _ = run_script(dusk)
+    expect run_script("""
+      reading load 1650.5 taken 2027-01-07T18:00:05Z
+      reading load 9 taken 2027-01-07T18:00:10Z
+      cleanup load from 2027-01-07T18:00:00Z to 2027-01-07T18:00:25Z
+      decide again
+        need load within 20s
+        timeout 0s
+        otherwise check
+      end
+
+      """)
+      == """
+        2027-01-07T18:00:25Z cleanup removed 1 reading, kept 3
+        2027-01-07T18:00:25Z again picked load=1650.5 (20s old)
+        2027-01-07T18:00:25Z again committed check
+
+        """
+
+    input = "reading load 800\nreading load 1600 taken 2027-01-07T18:00:05Z\n"
+    expect run_command("run home", input: input) == CommandResult {
+      exit_code: 1,
+      stderr: "fresh: line 2: this sensor already has another value at that time\n",
+    }
+
+    expect run_command("readings home load").stdout == "load 1650.5 taken 2027-01-07T18:00:05Z\n"
+  })
+}
+
+test "a fallback switches as the hold ends, and a stopped watch's round calls for nothing"
+    with scenarios {
+  with_tool(() => {
+    expect run_script("""
+      at 2027-01-07T19:00:00+01:00
+      reading grid 0
+      watch gen
+        need grid within 30s
+        timeout 10s
+        if grid < 180 then run
+        otherwise rest
+        every 1m
+        hold run 2m10s
+        fallback rest after 1
+      end
+      wait 3m
+      unwatch gen
+      reading grid 0
+      wait 5m
+
+      """)
+      == """
+        2027-01-07T18:00:00Z gen#1 picked grid=0 (0s old)
+        2027-01-07T18:00:00Z gen#1 committed run
+        2027-01-07T18:00:00Z gen switched to run on gen#1
+        2027-01-07T18:01:00Z gen#2 waiting
+        2027-01-07T18:01:10Z gen#2 timed out
+        2027-01-07T18:01:10Z gen holds run
+        2027-01-07T18:02:00Z gen#3 waiting
+        2027-01-07T18:02:10Z gen#3 timed out
+        2027-01-07T18:02:10Z gen switched to rest on fallback
+        2027-01-07T18:03:00Z gen#4 waiting
+        2027-01-07T18:03:00Z gen#4 picked grid=0 (0s old)
+        2027-01-07T18:03:00Z gen#4 committed run
+
+        """
+  })
+}
+
+test "a command that only reads says that a folder is missing" with scenarios {
+  with_tool(() => {
+    expect run_command("status elsewhere")
+      == CommandResult { exit_code: 2, stderr: "fresh: \"elsewhere/\": no such file or folder\n" }
+  })
+}
