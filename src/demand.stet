@@ -37,7 +37,7 @@ pub fn Demand.accepts(self, set: [Reading], now: Moment) -> Bool {
 }
 
 pub spec fn Demand.is_available(self, readings: Readings, set: [Reading], now: Moment) -> Bool {
-  @is_compatible(set, now) and every reading in set { readings.holds(reading) }
+  @is_compatible(set, now) and every reading in set { readings.stores(reading) }
 }
 
 pub spec fn Demand.has_no_set(self, readings: Readings, now: Moment) -> Bool {
@@ -65,7 +65,7 @@ pub spec fn Demand.has_only_aged(self, readings: Readings, set: [Reading], now: 
     and (every i in 0..set.size {
       set[i].sensor == @needs[i].sensor
         and set[i].taken <= now
-        and (readings.holds(set[i]) or now - set[i].taken > @needs[i].max_age)
+        and (readings.stores(set[i]) or now - set[i].taken > @needs[i].max_age)
     })
     and every a in set {
       every b in set { a.taken - b.taken <= @max_apart }
@@ -109,17 +109,18 @@ pub fn Demand.search(self, readings: Readings, now: Moment) -> List<Reading>? {
   @search_between(readings, now, none, now)
 }
 
-// Whether a new reading is worth a search. This looks only at the versions near it, so a long wait
-// doesn't go through the same ones again for each reading.
-pub fn Demand.has_set_near(self, readings: Readings, new: Reading, now: Moment) -> Bool {
+// Whether there's a set near a new reading that stays fresh until a time, which may be still to
+// come. This looks only at the versions near that reading, so a long wait doesn't go through the
+// same ones again for each.
+pub fn Demand.has_set_near(self, readings: Readings, new: Reading, until: Moment) -> Bool {
   claim every rival: List<Reading> {
-    if @is_available(readings, rival, now) and rival.has(new) { result }
+    if @is_available(readings, rival, until) and rival.has(new) { result }
   }
 
-  claim if result { not @has_no_set(readings, now) }
+  claim if result { not @has_no_set(readings, until) }
 
-  @could_use(new, now)
-    and @search_between(readings, now, new.taken - @max_apart, new.taken + @max_apart) is not none
+  @could_use(new, until)
+    and @search_between(readings, until, new.taken - @max_apart, new.taken + @max_apart) is not none
 }
 
 spec fn is_no_older(picked: [Reading], rival: [Reading]) -> Bool {
@@ -132,7 +133,7 @@ spec fn lies_between(set: [Reading], earliest: Moment?, latest: Moment) -> Bool 
 
 // Takes each sensor's newest reading up to a ceiling. If those lie too far apart, the oldest of
 // them can't be bettered, so no compatible set reaches more than `max_apart` past it. That's the
-// next ceiling. Each round gets past at least one stored version.
+// next ceiling. Each pass of the loop gets past at least one stored version.
 fn Demand.search_between(
   self,
   readings: Readings,

@@ -63,23 +63,23 @@ pub type Engine {
   claim @store.decisions.values() == @loaded.decisions.values() + decisions_in(@events)
   claim @store.switches.all == @loaded.switches.all + switches_in(@events)
   claim has_removals(@events) or every reading: Reading {
-    @store.readings.holds(reading)
-      == (@loaded.readings.holds(reading) or readings_in(@events).has(reading))
+    @store.readings.stores(reading)
+      == (@loaded.readings.stores(reading) or readings_in(@events).has(reading))
   }
   // A transaction waits only while there's no compatible set. A load doesn't check this, since
   // that would repeat every waiting transaction's search for each command.
   claim every pub method {
-    if (old self).waits_rightly() { @waits_rightly() }
+    if (old self).waits_only_without_set() { @waits_only_without_set() }
   }
   // It works on a set that's sure to expire only while there's none that would last. Nor does a
   // load check this, since an earlier version may have saved one that does.
   claim every pub method {
-    if (old self).works_rightly() { @works_rightly() }
+    if (old self).misses_no_lasting_set() { @misses_no_lasting_set() }
   }
   // A transaction works on the best set that there was when it picked.
   claim every pub method { @has_best_sets_since(old self) }
   // It commits that very set when the work ends, unless the set or the deadline has expired by
-  // then, or one of its readings has been removed. `holds_after` says which steps can do that.
+  // then, or one of its readings has been removed. `stores_after` says which steps can do that.
   claim every pub method { @keeps_good_sets_of(old self) }
   // A transaction stays open until it commits or reaches its deadline, and never commits after it.
   claim every pub method {
@@ -114,19 +114,19 @@ spec fn Engine.accounts_for(self, question: Question, deadline: Moment) -> Bool 
   }
 }
 
-spec fn Engine.waits_rightly(self) -> Bool {
-  every transaction in @open { transaction.waits_rightly(@store) }
+spec fn Engine.waits_only_without_set(self) -> Bool {
+  every transaction in @open { transaction.waits_only_without_set(@store) }
 }
 
-spec fn Transaction.waits_rightly(self, store: Store) -> Bool {
+spec fn Transaction.waits_only_without_set(self, store: Store) -> Bool {
   @attempt is not none or @question.demand.has_no_set(store.readings, store.now)
 }
 
-spec fn Engine.works_rightly(self) -> Bool {
-  every transaction in @open { transaction.works_rightly(@store) }
+spec fn Engine.misses_no_lasting_set(self) -> Bool {
+  every transaction in @open { transaction.misses_no_lasting_set(@store) }
 }
 
-spec fn Transaction.works_rightly(self, store: Store) -> Bool {
+spec fn Transaction.misses_no_lasting_set(self, store: Store) -> Bool {
   if @is_sure_to_expire() {
     @question.demand.has_no_set(store.readings, store.now + @takes)
   }
@@ -266,21 +266,21 @@ pub fn Engine.apply(edit self, step: Step) {
   // Each step does what it says to the clock and the readings, and no more.
   claim if succeeds {
     @store.now == (old self).clock_after(step) and every reading: Reading {
-      @store.readings.holds(reading) == (old self).holds_after(step, reading)
+      @store.readings.stores(reading) == (old self).stores_after(step, reading)
     }
   }
 
   // No decision commits on a reading that has been removed, unless this step stores it again.
   claim every reading: Reading {
-    if @store.cites(reading) and not (old @store).readings.holds(reading) {
+    if @store.cites(reading) and not (old @store).readings.stores(reading) {
       step is :reading(sensor, value, taken)
         and reading == Reading { sensor, value, taken: taken else old @store.now }
     }
   }
 
   match step {
-    :at(moment) => @advance(@time_within_reach(moment))
-    :at_least(moment) => if moment > @store.now { @advance(@time_within_reach(moment)) }
+    :at(moment) => @jump_to(moment)
+    :at_least(moment) => if moment > @store.now { @jump_to(moment) }
     :wait(span) => @advance(@time_after(span))
     :reading(sensor, value, taken) =>
       @receive(Reading { sensor, value, taken: taken else @store.now })
@@ -347,19 +347,19 @@ spec fn Engine.clock_after(self, step: Step) -> Moment {
   }
 }
 
-spec fn Engine.holds_after(self, step: Step, reading: Reading) -> Bool {
-  is_held = @store.readings.holds(reading)
+spec fn Engine.stores_after(self, step: Step, reading: Reading) -> Bool {
+  was_stored = @store.readings.stores(reading)
   match step {
-    :reading(sensor, value, taken) => is_held
+    :reading(sensor, value, taken) => was_stored
       or reading == Reading { sensor, value, taken: taken else @store.now }
-    :cleanup(max_age) => is_held
+    :cleanup(max_age) => was_stored
       and (@store.now - reading.taken <= max_age or @store.cites(reading) or @may_need(reading))
-    :cleanup_range(range) => is_held
+    :cleanup_range(range) => was_stored
       and (reading.sensor != range.sensor
         or reading.taken < range.from
         or reading.taken > range.to
         or @store.cites(reading))
-    :at(_) | :at_least(_) | :wait(_) | :decide(_) | :watch(_) | :unwatch(_) => is_held
+    :at(_) | :at_least(_) | :wait(_) | :decide(_) | :watch(_) | :unwatch(_) => was_stored
   }
 }
 
@@ -387,9 +387,9 @@ proof fn good_sets_carry_over(first: Engine, second: Engine, third: Engine) {
 pub fn Engine.changes(self) -> Changes {
   claim @loaded.decisions.values() + result.decisions == @store.decisions.values()
   claim every reading: Reading {
-    @store.readings.holds(reading)
+    @store.readings.stores(reading)
       == (result.readings.has(reading)
-        or (@loaded.readings.holds(reading) and not result.replaces_readings))
+        or (@loaded.readings.stores(reading) and not result.replaces_readings))
   }
 
   var readings = List<Reading>(), decisions = List<Decision>(), replaces_readings = false
@@ -415,12 +415,12 @@ pub fn Engine.changes(self) -> Changes {
 }
 
 // The clock can't be put back, so a date that's far ahead is taken for a slip.
-fn Engine.time_within_reach(self, moment: Moment) -> Moment {
+fn Engine.jump_to(edit self, moment: Moment) {
   if @store.now >= start_of_1971 and moment - @store.now > 24h * max_jump_days {
     fail Refusal.jump_too_far(@store.now, max_jump_days)
   }
 
-  moment
+  @advance(moment)
 }
 
 fn Engine.time_after(self, span: Span) -> Moment {
@@ -436,7 +436,7 @@ fn note(edit events: List<Event>, at: Moment, take happening: Happening) {
 
 fn Engine.decide(edit self, plan: Plan) {
   require not @watches.reserves(plan.question.name)  // A script can't write such a name.
-  claim if (old self).works_rightly() { @works_rightly() }
+  claim if (old self).misses_no_lasting_set() { @misses_no_lasting_set() }
 
   name = plan.question.name
   if @store.decisions.has(name) or @open.any(other => other.question.name == name) {
@@ -458,7 +458,7 @@ fn Engine.watch(edit self, watch: Watch) {
 fn Engine.begin_round(edit self, index: Int) {
   claim @follows(old self) and @store.now == old @store.now
 
-  plan = @watches.next_plan(index)
+  plan = @watches.begin_round(index)
   @begin(plan, @store.now + plan.timeout)
 }
 
@@ -477,15 +477,15 @@ fn Engine.receive(edit self, reading: Reading) {
   claim if fails { identical(self, old self) }
   claim if succeeds {
     every other: Reading {
-      @store.readings.holds(other) == ((old @store).readings.holds(other) or other == reading)
+      @store.readings.stores(other) == ((old @store).readings.stores(other) or other == reading)
     }
   }
 
-  claim if (old self).waits_rightly() { @waits_rightly() }
-  claim if (old self).works_rightly() { @works_rightly() }
+  claim if (old self).waits_only_without_set() { @waits_only_without_set() }
+  claim if (old self).misses_no_lasting_set() { @misses_no_lasting_set() }
   claim @has_best_sets_since(old self)
   claim @open.size == old @open.size
-    and every i, before in old @open { @open[i].takes_reading_rightly(before, @store) }
+    and every i, before in old @open { @open[i].replaces_only_expiring_set(before, @store) }
 
   if not @store.add(reading) { return }
   note(edit @events, @store.now, :stored(reading))
@@ -495,13 +495,13 @@ fn Engine.receive(edit self, reading: Reading) {
     // Picking changes neither the store nor how many transactions are open.
     invariant identical(@store, added) and @open.size == old @open.size
     invariant every i in index..@open.size { @open[i] == (old @open)[i] }
-    invariant every i in 0..index { @open[i].takes_reading_rightly((old @open)[i], @store) }
-    invariant if (old self).waits_rightly() {
-      every i in 0..index { @open[i].waits_rightly(@store) }
+    invariant every i in 0..index { @open[i].replaces_only_expiring_set((old @open)[i], @store) }
+    invariant if (old self).waits_only_without_set() {
+      every i in 0..index { @open[i].waits_only_without_set(@store) }
     }
 
-    invariant if (old self).works_rightly() {
-      every i in 0..index { @open[i].works_rightly(@store) }
+    invariant if (old self).misses_no_lasting_set() {
+      every i in 0..index { @open[i].misses_no_lasting_set(@store) }
     }
 
     // It had no set that's fresh until then, so any such set that it has now includes this reading.
@@ -513,7 +513,7 @@ fn Engine.receive(edit self, reading: Reading) {
 }
 
 // A new reading replaces a set only if that one is sure to expire, and the best one now will last.
-spec fn Transaction.takes_reading_rightly(self, before: Transaction, store: Store) -> Bool {
+spec fn Transaction.replaces_only_expiring_set(self, before: Transaction, store: Store) -> Bool {
   self == before
     or (@is_restart_of(before, store)
       and @attempt is not none
@@ -535,7 +535,7 @@ fn Engine.pick(edit self, index: Int) -> Bool {
     @open[index].attempt is some(attempt)
       and @open[index].question.demand.is_available(@store.readings, attempt.evidence, @store.now)
       and @open[index].question.demand.is_unbeaten(@store.readings, attempt.evidence, @store.now)
-      and @open[index].works_rightly(@store)
+      and @open[index].misses_no_lasting_set(@store)
   }
 
   edit transaction = @open[index]
@@ -560,8 +560,8 @@ spec fn Engine.follows(self, before: Engine) -> Bool {
   identical(@store.readings, before.store.readings)
     and before.store.now <= @store.now
     and (every name, decision in before.store.decisions { @store.decisions.get(name) == decision })
-    and (if before.waits_rightly() { @waits_rightly() })
-    and (if before.works_rightly() { @works_rightly() })
+    and (if before.waits_only_without_set() { @waits_only_without_set() })
+    and (if before.misses_no_lasting_set() { @misses_no_lasting_set() })
     and @has_best_sets_since(before)
     and @keeps_good_sets_of(before)
     and (every name: Text {
@@ -721,10 +721,10 @@ spec fn is_fresh_for(question: Question, reading: Reading, now: Moment) -> Bool 
 
 fn Engine.clean_up(edit self, max_age: Span) {
   claim every reading: Reading {
-    @store.readings.holds(reading) == (old self).holds_after(:cleanup(max_age), reading)
+    @store.readings.stores(reading) == (old self).stores_after(:cleanup(max_age), reading)
   }
 
-  claim if (old self).works_rightly() { @works_rightly() }
+  claim if (old self).misses_no_lasting_set() { @misses_no_lasting_set() }
 
   now = @store.now
   removed = @store.clean_up(
@@ -736,15 +736,16 @@ fn Engine.clean_up(edit self, max_age: Span) {
 }
 
 spec fn Transaction.has_lost_reading(self, before: Store, after: Store) -> Bool {
-  @attempt is some(attempt)
-    and any one in attempt.evidence { before.readings.holds(one) and not after.readings.holds(one) }
+  @attempt is some(attempt) and any one in attempt.evidence {
+    before.readings.stores(one) and not after.readings.stores(one)
+  }
 }
 
 // All of the work is to do again, and the deadline stays.
 spec fn Transaction.is_restart_of(self, before: Transaction, store: Store) -> Bool {
   self == Transaction { ..before, attempt: @attempt }
-    and @waits_rightly(store)
-    and @works_rightly(store)
+    and @waits_only_without_set(store)
+    and @misses_no_lasting_set(store)
     and if @attempt is some(attempt) {
       attempt.ends == store.now + @takes
         and @question.demand.is_available(store.readings, attempt.evidence, store.now)
@@ -754,7 +755,7 @@ spec fn Transaction.is_restart_of(self, before: Transaction, store: Store) -> Bo
 
 fn Engine.clean_up_range(edit self, range: SensorRange) {
   claim every reading: Reading {
-    @store.readings.holds(reading) == (old self).holds_after(:cleanup_range(range), reading)
+    @store.readings.stores(reading) == (old self).stores_after(:cleanup_range(range), reading)
   }
 
   // Exactly the transactions that lose a reading start again.
@@ -766,8 +767,8 @@ fn Engine.clean_up_range(edit self, range: SensorRange) {
     }
   }
 
-  claim if (old self).waits_rightly() { @waits_rightly() }
-  claim if (old self).works_rightly() { @works_rightly() }
+  claim if (old self).waits_only_without_set() { @waits_only_without_set() }
+  claim if (old self).misses_no_lasting_set() { @misses_no_lasting_set() }
   claim @has_best_sets_since(old self)
   claim @keeps_good_sets_of(old self)
 
@@ -814,7 +815,7 @@ fn Transaction.stored_evidence(self, store: Store) -> List<Reading> {
     result.has(reading)
       == (@attempt is some(attempt)
         and attempt.evidence.has(reading)
-        and store.readings.holds(reading))
+        and store.readings.stores(reading))
   }
 
   attempt = @attempt else return []

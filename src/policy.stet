@@ -14,7 +14,7 @@ pub data Rule { action: Text, conditions: List<Condition> }
 pub data Policy { rules: List<Rule>, otherwise: Text }
 
 // The meaning of a rule, which is written apart from the code below.
-spec fn Rule.holds_of(self, set: [Reading]) -> Bool {
+spec fn Rule.is_true_of(self, set: [Reading]) -> Bool {
   every condition in @conditions {
     any reading in set {
       reading.sensor == condition.sensor
@@ -31,7 +31,7 @@ spec fn Rule.holds_of(self, set: [Reading]) -> Bool {
 
 // The action is that of the first rule that holds, or `otherwise` if none does.
 pub spec fn Policy.calls_for(self, set: [Reading], action: Text) -> Bool {
-  first = @rules.find_where(rule => rule.holds_of(set))
+  first = @rules.find_where(rule => rule.is_true_of(set))
   action == if first is some(index) { @rules[index].action } else { @otherwise }
 }
 
@@ -46,7 +46,7 @@ fn Condition.is_met_by(self, reading: Reading) -> Bool {
 }
 
 fn Rule.applies(self, set: [Reading]) -> Bool {
-  claim result == @holds_of(set)
+  claim result == @is_true_of(set)
 
   @conditions.all(condition => set.any(reading => condition.is_met_by(reading)))
 }

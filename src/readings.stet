@@ -25,16 +25,16 @@ pub fn SensorRange.covers(self, reading: Reading) -> Bool {
 
 fn History.new() -> History { History { versions: SortedMap.new() } }
 
-spec fn History.holds(self, taken: Moment, value: Value) -> Bool {
+spec fn History.stores(self, taken: Moment, value: Value) -> Bool {
   @versions.value_of(taken) == value
 }
 
 fn History.add(edit self, taken: Moment, value: Value) -> Addition {
   claim (result is :added) == ((old @versions).value_of(taken) is none)
-  claim (result is :repeated) == (old self).holds(taken, value)
+  claim (result is :repeated) == (old self).stores(taken, value)
   claim every t: Moment {
     every v: Value {
-      @holds(t, v) == ((old self).holds(t, v) or (result is :added and t == taken and v == value))
+      @stores(t, v) == ((old self).stores(t, v) or (result is :added and t == taken and v == value))
     }
   }
 
@@ -47,7 +47,7 @@ fn History.add(edit self, taken: Moment, value: Value) -> Addition {
 }
 
 fn History.newest(self, limit: Moment) -> (Moment, Value)? {
-  claim if result is some((taken, value)) { @holds(taken, value) and taken <= limit }
+  claim if result is some((taken, value)) { @stores(taken, value) and taken <= limit }
   claim every t: Moment {
     if @versions.value_of(t) is not none and t <= limit {
       result is some((taken, _)) and t <= taken
@@ -62,8 +62,8 @@ fn History.newest(self, limit: Moment) -> (Moment, Value)? {
 fn History.filter(self, sensor: Str, keeps: fn(Reading) -> Bool) -> History {
   claim every taken: Moment {
     every value: Value {
-      result.holds(taken, value)
-        == (@holds(taken, value) and keeps(Reading { sensor, taken, value }))
+      result.stores(taken, value)
+        == (@stores(taken, value) and keeps(Reading { sensor, taken, value }))
     }
   }
 
@@ -79,13 +79,13 @@ fn History.filter(self, sensor: Str, keeps: fn(Reading) -> Bool) -> History {
 
 pub fn Readings.new() -> Readings { Readings {} }
 
-pub spec fn Readings.holds(self, reading: Reading) -> Bool {
-  @histories.get(reading.sensor) is some(history) and history.holds(reading.taken, reading.value)
+pub spec fn Readings.stores(self, reading: Reading) -> Bool {
+  @histories.get(reading.sensor) is some(history) and history.stores(reading.taken, reading.value)
 }
 
 pub spec fn Readings.has_none_after(self, now: Moment) -> Bool {
   every reading: Reading {
-    if @holds(reading) { reading.taken <= now }
+    if @stores(reading) { reading.taken <= now }
   }
 }
 
@@ -95,10 +95,10 @@ pub spec fn Readings.value_at(self, sensor: Text, taken: Moment) -> Value? {
 }
 
 pub fn Readings.add(edit self, reading: Reading) -> Addition {
-  claim (result is :repeated) == (old self).holds(reading)
+  claim (result is :repeated) == (old self).stores(reading)
   claim (result is :added) == ((old self).value_at(reading.sensor, reading.taken) is none)
   claim every other: Reading {
-    @holds(other) == ((old self).holds(other) or (result is :added and other == reading))
+    @stores(other) == ((old self).stores(other) or (result is :added and other == reading))
   }
 
   edit history = @histories.get_or_insert(reading.sensor, History())
@@ -108,11 +108,11 @@ pub fn Readings.add(edit self, reading: Reading) -> Addition {
 // Returns the sensor's newest reading that was taken at the limit or before it.
 pub fn Readings.newest(self, sensor: Str, limit: Moment) -> Reading? {
   claim if result is some(found) {
-    @holds(found) and found.sensor == sensor and found.taken <= limit
+    @stores(found) and found.sensor == sensor and found.taken <= limit
   }
 
   claim every other: Reading {
-    if @holds(other) and other.sensor == sensor and other.taken <= limit {
+    if @stores(other) and other.sensor == sensor and other.taken <= limit {
       result is some(found) and other.taken <= found.taken
     }
   }
@@ -123,28 +123,31 @@ pub fn Readings.newest(self, sensor: Str, limit: Moment) -> Reading? {
 }
 
 pub fn Readings.has(self, reading: Reading) -> Bool {
-  claim result == @holds(reading)
+  claim result == @stores(reading)
 
   @newest(reading.sensor, reading.taken) == reading
 }
 
 // Returns how many were removed.
 pub fn Readings.retain(edit self, keeps: fn(Reading) -> Bool) -> Size {
-  claim every other: Reading { @holds(other) == ((old self).holds(other) and keeps(other)) }
+  claim every other: Reading {
+    @stores(other) == ((old self).stores(other) and keeps(other))
+  }
+
   claim if result == 0 {
-    every other: Reading { @holds(other) == (old self).holds(other) }
+    every other: Reading { @stores(other) == (old self).stores(other) }
   }
 
   var kept = Map<Text, History>(), removed: Size = 0
   for sensor, history in @histories {
     invariant every other: Reading {
-      Readings { histories: kept }.holds(other)
-        == (@holds(other) and keeps(other) and not _rest.has(other.sensor))
+      Readings { histories: kept }.stores(other)
+        == (@stores(other) and keeps(other) and not _rest.has(other.sensor))
     }
 
     invariant if removed == 0 {
       every other: Reading {
-        if @holds(other) and not _rest.has(other.sensor) { keeps(other) }
+        if @stores(other) and not _rest.has(other.sensor) { keeps(other) }
       }
     }
 
@@ -165,7 +168,7 @@ pub fn Readings.sensors(self) -> List<Text> { @histories.keys().sorted() }
 // Oldest first.
 pub fn Readings.of_sensor(self, sensor: Str) -> List<Reading> {
   claim every reading: Reading {
-    result.has(reading) == (@holds(reading) and reading.sensor == sensor)
+    result.has(reading) == (@stores(reading) and reading.sensor == sensor)
   }
 
   history = @histories.get(sensor) else return []
@@ -174,7 +177,7 @@ pub fn Readings.of_sensor(self, sensor: Str) -> List<Reading> {
 
 // In order of sensor, and then of time.
 pub fn Readings.all(self) -> List<Reading> {
-  claim every reading: Reading { result.has(reading) == @holds(reading) }
+  claim every reading: Reading { result.has(reading) == @stores(reading) }
 
   @sensors().flat_map(sensor => @of_sensor(sensor))
 }

@@ -29,7 +29,7 @@ pub type Store {
   }
   // Every reading that a decision cites is stored.
   claim every _, decision in @decisions {
-    every cited in decision.evidence { @readings.holds(cited) }
+    every cited in decision.evidence { @readings.stores(cited) }
   }
   // Each decision is found by its own name.
   claim every name, decision in @decisions { decision.question.name == name }
@@ -158,9 +158,10 @@ pub fn Store.add(edit self, reading: Reading) -> Bool {
     == (reading.taken > old @now
       or ((old @readings).value_at(reading.sensor, reading.taken) is some(value)
         and value != reading.value))
-  claim if succeeds { result == not (old @readings).holds(reading) }
+  claim if succeeds { result == not (old @readings).stores(reading) }
   claim every other: Reading {
-    @readings.holds(other) == ((old self).readings.holds(other) or (succeeds and other == reading))
+    @readings.stores(other)
+      == ((old self).readings.stores(other) or (succeeds and other == reading))
   }
 
   if reading.taken > @now { fail Refusal.future_reading(@now) }
@@ -239,13 +240,13 @@ fn Store.cited_readings(self) -> Set<Reading> {
 // how many.
 pub fn Store.clean_up(edit self, max_age: Span, is_in_use: fn(Reading) -> Bool) -> Size {
   claim every reading: Reading {
-    @readings.holds(reading)
-      == ((old self).readings.holds(reading)
+    @readings.stores(reading)
+      == ((old self).readings.stores(reading)
         and (@now - reading.taken <= max_age or @cites(reading) or is_in_use(reading)))
   }
 
   claim if result == 0 {
-    every reading: Reading { @readings.holds(reading) == (old @readings).holds(reading) }
+    every reading: Reading { @readings.stores(reading) == (old @readings).stores(reading) }
   }
 
   cited = @cited_readings()
@@ -258,12 +259,12 @@ pub fn Store.clean_up(edit self, max_age: Span, is_in_use: fn(Reading) -> Bool) 
 // Removes the readings in the range, unless they're cited, and returns how many.
 pub fn Store.clean_up_range(edit self, range: SensorRange) -> Size {
   claim every reading: Reading {
-    @readings.holds(reading)
-      == ((old self).readings.holds(reading) and (not range.covers(reading) or @cites(reading)))
+    @readings.stores(reading)
+      == ((old self).readings.stores(reading) and (not range.covers(reading) or @cites(reading)))
   }
 
   claim if result == 0 {
-    every reading: Reading { @readings.holds(reading) == (old @readings).holds(reading) }
+    every reading: Reading { @readings.stores(reading) == (old @readings).stores(reading) }
   }
 
   cited = @cited_readings()

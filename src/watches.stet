@@ -100,8 +100,8 @@ pub fn Watches.stop(edit self, name: Str) {
   @running.retain(running => running.name() != name)
 }
 
-// Counts the watch's next round as begun, and returns that round's plan.
-pub fn Watches.next_plan(edit self, index: Int) -> Plan {
+// Counts the watch's next round as begun, schedules the one after it, and returns its plan.
+pub fn Watches.begin_round(edit self, index: Int) -> Plan {
   // Each round has a name of its own.
   claim (old self).reserves(result.question.name) and not @reserves(result.question.name)
   claim every name: Text {
