@@ -5,10 +5,10 @@
 // of a range removes part of the set, or if the set is sure to expire and a new reading gives it
 // one that will last. It gives up at its deadline.
 // A watch begins one such transaction for each of its rounds.
-import time
 import ./demand { Span }
 import ./readings { Reading, SensorRange, Value }
-import ./store { Decision, Question, Refusal, Store }
+import ./refusals { Refusal, is_out_of_range }
+import ./store { Decision, Question, Store }
 import ./switches { Switch }
 import ./watches { Watch, Watches }
 
@@ -425,7 +425,7 @@ fn Engine.jump_to(edit self, moment: Moment) {
 
 fn Engine.time_after(self, span: Span) -> Moment {
   moment = @store.now + span
-  if moment.ms() > time.max_millis { fail Refusal.time_out_of_range }
+  if is_out_of_range(moment) { fail Refusal.time_out_of_range }
   moment
 }
 

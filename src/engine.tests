@@ -1,3 +1,4 @@
+import time
 import ./samples { new_engine, question, range, reading, second }
 
 fn sample(sensor: Str) -> Step { :reading(sensor, 1, none) }

@@ -4,7 +4,8 @@ import ./demand { Demand, Need, Needs, Span }
 import ./engine { Plan, Step }
 import ./policy { Comparison, Condition, Policy, Rule }
 import ./readings { SensorRange, Value }
-import ./store { Question, Refusal }
+import ./refusals { Refusal }
+import ./store { Question }
 import ./watches { Count, Fallback, Period, Watch }
 
 pub data Mistake { line: Int, message: Text }

@@ -1,10 +1,10 @@
 // The clock, the readings, the committed decisions and the switches. Only this module can change
 // them, so its claims hold whatever the engine does.
 import bytes { Bytes }
-import time
 import ./demand { Demand, Span }
 import ./policy { Policy }
 import ./readings { Reading, Readings, SensorRange }
+import ./refusals { Refusal }
 import ./switches { Answer, Switch, Switches }
 
 // What a transaction is to decide.
@@ -57,37 +57,6 @@ spec fn is_backed(switch: Switch, decisions: [Decision], now: Moment) -> Bool {
           and decision.action == switch.action
       }
     }
-}
-
-pub type Refusal =
-  | clock_goes_back(now: Moment)
-  | jump_too_far(now: Moment, max_days: Int)
-  | time_out_of_range
-  | future_reading(now: Moment)
-  | conflicting_reading
-  | name_in_use(Text)
-  | already_watched(Text)
-  | not_watched(Text)
-  | too_many_rounds(watch: Text, limit: Int)
-  | round_out_of_range(watch: Text)
-
-Refusal is Shown {
-  fn text(self) -> Text {
-    match self {
-      :clock_goes_back(now) => "the clock is at {time.Timestamp.of(now)}, and can't go back"
-      :jump_too_far(now, max_days) => "the clock is at {time.Timestamp.of(now)}, and `at` can't "
-        + "move it forward by more than {max_days} days. If you mean to, use `wait`"
-      :time_out_of_range => "that goes past the year 9999"
-      :future_reading(now) =>
-        "the clock is at {time.Timestamp.of(now)}, which is before this reading was taken"
-      :conflicting_reading => "this sensor already has another value at that time"
-      :name_in_use(name) => "there's already a decision named {name}"
-      :already_watched(name) => "there's already a running watch named {name}"
-      :not_watched(name) => "there's no running watch named {name}"
-      :too_many_rounds(watch, limit) => "that would begin over {limit} rounds of {watch}"
-      :round_out_of_range(watch) => "that would put the next round of {watch} past the year 9999"
-    }
-  }
 }
 
 pub fn Store.new() -> Store {

@@ -1,9 +1,9 @@
 // The decisions that repeat: when each one's next round begins, and what a round's end calls for.
-import time
 import ./demand { Span }
 import ./engine { Plan }
 import ./readings { Reading }
-import ./store { Decision, Refusal }
+import ./refusals { Refusal, is_out_of_range }
+import ./store { Decision }
 import ./switches { Cause, Switch }
 
 // The most rounds of one watch that a line of a script may begin.
@@ -81,7 +81,7 @@ pub fn Watches.check_rounds_until(self, moment: Moment) {
     if moment < running.next_round { continue }
     count = (moment - running.next_round) / running.watch.period + 1
     if count > max_rounds { fail Refusal.too_many_rounds(running.name(), max_rounds) }
-    if (running.next_round + running.watch.period * count).ms() > time.max_millis {
+    if is_out_of_range(running.next_round + running.watch.period * count) {
       fail Refusal.round_out_of_range(running.name())
     }
   }
@@ -91,7 +91,7 @@ pub fn Watches.check_rounds_until(self, moment: Moment) {
 pub fn Watches.start(edit self, watch: Watch, now: Moment) {
   name = watch.plan.question.name
   if @is_running(name) { fail Refusal.already_watched(name) }
-  if (now + watch.period).ms() > time.max_millis { fail Refusal.round_out_of_range(name) }
+  if is_out_of_range(now + watch.period) { fail Refusal.round_out_of_range(name) }
   @running.push(Running { watch, next_round: now })
 }
 
