@@ -33,8 +33,10 @@ pub fn switch_line(switch: Switch) -> Text {
   "{time_text(switch.at)} {switch.watch} switched to {switch.action} on {cause}\n"
 }
 
-pub fn reading_line(reading: Reading) -> Text {
-  "{reading.sensor} {value_text(reading.value)} taken {time_text(reading.taken)}\n"
+pub fn reading_line(reading: Reading) -> Text { reading_text(reading) + "\n" }
+
+fn reading_text(reading: Reading) -> Text {
+  "{reading.sensor} {value_text(reading.value)} taken {time_text(reading.taken)}"
 }
 
 // Gives all that's needed to check the decision by hand.
@@ -42,8 +44,8 @@ pub fn decision_text(decision: Decision) -> Text {
   question = decision.question
   var text = "{question.name}: {decision.action}, committed {time_text(decision.committed)}\n"
   for index, reading in decision.evidence {
-    text += "  {reading.sensor} {value_text(reading.value)} taken {time_text(reading.taken)}"
-    text += ", {decision.committed - reading.taken} old, limit {question.demand.needs[index].max_age}\n"
+    (age, limit) = (decision.committed - reading.taken, question.demand.needs[index].max_age)
+    text += "  {reading_text(reading)}, {age} old, limit {limit}\n"
   }
 
   times = decision.evidence.map(reading => reading.taken).sorted()

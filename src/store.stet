@@ -218,11 +218,8 @@ pub fn Store.clean_up(edit self, max_age: Span, is_in_use: fn(Reading) -> Bool) 
     every reading: Reading { @readings.stores(reading) == (old @readings).stores(reading) }
   }
 
-  cited = @cited_readings()
   now = @now
-  @readings.retain(
-    reading => now - reading.taken <= max_age or cited.has(reading) or is_in_use(reading)
-  )
+  @remove_uncited(reading => now - reading.taken > max_age, is_in_use)
 }
 
 // Removes the readings in the range, unless they're cited, and returns how many.
@@ -236,6 +233,16 @@ pub fn Store.clean_up_range(edit self, range: SensorRange) -> Size {
     every reading: Reading { @readings.stores(reading) == (old @readings).stores(reading) }
   }
 
+  @remove_uncited(reading => range.covers(reading), _ => false)
+}
+
+// Every removal goes through here, so none takes a decision's evidence. `is_spared` is asked last,
+// since it may be slow.
+fn Store.remove_uncited(
+  edit self,
+  is_target: fn(Reading) -> Bool,
+  is_spared: fn(Reading) -> Bool,
+) -> Size {
   cited = @cited_readings()
-  @readings.retain(reading => not range.covers(reading) or cited.has(reading))
+  @readings.retain(reading => not is_target(reading) or cited.has(reading) or is_spared(reading))
 }
