@@ -86,18 +86,8 @@ pub fn change<E>(path: Path, work: fn(edit Engine) fails E) -> List<Event> {
   saved = read_manifest(folder)
   var engine = load(folder, saved else Manifest {})
   work(edit engine)
-
-  // The lock only keeps out other runs, and not someone who puts a backup's files in the folder.
-  if folder.stat(manifest_name) != stamp { fail folder.error(manifest_name, :changed) }
-
-  // A log never exists without a manifest, so a store that has lost its own isn't taken for a new
-  // one.
-  if saved is none { write_manifest(folder, Manifest {}) }
-  manifest = write_logs(folder, saved else Manifest {}, engine)
-  write_manifest(folder, manifest)
-
-  // The work is committed, so this mustn't make the run fail. The next run tries again.
-  remove_old_log(folder, manifest) catch e { Log.line("fresh: couldn't remove an old log: {e}") }
+  check_manifest_is_unchanged(folder, stamp)
+  commit(folder, saved else create_store(folder), engine)
   engine.events
 }
 
@@ -107,8 +97,30 @@ spec fn is_committed() -> Bool {
     and written == logged
 }
 
+// The lock only keeps out other runs, and not someone who puts a backup's files in the folder.
+fn check_manifest_is_unchanged(folder: io.Folder, stamp: io.Stat?) {
+  if folder.stat(manifest_name) != stamp { fail folder.error(manifest_name, :changed) }
+}
+
+// A new store gets an empty manifest before any log. So a log never exists without a manifest, and
+// a store that has lost its own isn't taken for a new one.
+fn create_store(folder: io.Folder) -> Manifest {
+  empty = Manifest {}
+  write_manifest(folder, empty)
+  empty
+}
+
+fn commit(folder: io.Folder, saved: Manifest, engine: Engine) {
+  manifest = write_logs(folder, saved, engine)
+  write_manifest(folder, manifest)
+
+  // The work is committed, so this mustn't make the run fail. The next run tries again.
+  remove_old_log(folder, manifest) catch e { Log.line("fresh: couldn't remove an old log: {e}") }
+}
+
 // Sees the store between runs.
 pub fn inspect(path: Path) -> Engine {
+  // The slash is only for an error's message, where it shows that a folder was wanted.
   folder = io.Folder.open_to_read("{path}/")
   _lock = folder.lock(shared: true)
   load(folder, read_manifest(folder) else Manifest {})
@@ -237,6 +249,8 @@ fn write_manifest(folder: io.Folder, manifest: Manifest) {
   folder.save(manifest_name, concat([crc.crc32c(0, contents).le_bytes(), contents]))
 }
 
+// A store uses only two numbers, but one from an earlier version may use any pair, and without its
+// manifest there's no telling which.
 fn is_readings_log(name: Str) -> Bool {
   name.strip_prefix(readings_prefix) is some(number) and number.to_u64() is not none
 }

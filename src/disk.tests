@@ -106,6 +106,16 @@ test "a store whose log has a higher number is still read, and cleaned up" {
   expect io.list_names("home") == ["manifest", "readings-6"]
 }
 
+test "a log of any number with no manifest is damage, and not a new store" {
+  _ = append_batch(
+    io.Folder.open_or_create("home"),
+    "readings-{each(0, 1, 7)}",
+    Extent {},
+    evidence,
+  )
+  expect inspect("home") fails Damaged { file: "manifest" }
+}
+
 test "a run saves nothing if another store's files are put in its folder while it works" {
   forge(evidence)
   _ = change("other", (edit engine) => engine.apply(:reading("grid", 0, none)))

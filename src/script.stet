@@ -101,8 +101,9 @@ fn read_line(line: [u8], number: Int, edit draft: Draft?) -> Step? {
   }
 
   match words {
-    ["at", when] if when != "least" => :at(read_time(when))
     ["at", "least", when] => :at_least(read_time(when))
+    ["at", "least"] => fail malformed_step("at")  // Its time is missing, and `least` isn't one.
+    ["at", when] => :at(read_time(when))
     ["wait", span] => :wait(read_span(span))
     ["reading", sensor, value] => :reading(read_name(sensor), read_value(value), none)
     ["reading", sensor, value, "taken", when] =>
@@ -116,9 +117,11 @@ fn read_line(line: [u8], number: Int, edit draft: Draft?) -> Step? {
       draft = Draft { line: number, block, name: read_name(name) }
       none
     }
-    else => fail invalid("expected {step_form(words[0])}")
+    else => fail malformed_step(words[0])
   }
 }
+
+fn malformed_step(word: Str) -> Invalid { invalid("expected {step_form(word)}") }
 
 table step_form(word: Str) -> Str {
   "at"      => "`at TIME` or `at least TIME`"
