@@ -15,11 +15,13 @@
 import bytes { Anywhere, Bytes }
 import crc
 import io
-import ./engine { Engine, Event, Transaction }
+import ./engine { Engine }
+import ./events { Event }
 import ./logs { Extent }
 import ./readings { Reading, Readings }
 import ./store { Decision, Store }
 import ./switches { Switch, Switches }
+import ./transactions { Transaction }
 import ./watches { Watches }
 
 pub data Damaged { file: Text }

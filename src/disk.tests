@@ -1,7 +1,7 @@
 // Files whose checksums are right, but which no run could have written.
 import system { FakeDisk }
-import ./engine { Attempt, Plan }
 import ./samples { question, reading, second }
+import ./transactions { Attempt, Plan }
 import ./watches { Running, Watch }
 
 with Fs, Disk, FileInfo, FileControl = FakeDisk.new()

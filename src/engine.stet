@@ -6,17 +6,17 @@
 // one that will last. It gives up at its deadline.
 // A watch begins one such transaction for each of its rounds.
 import ./demand { Span }
+import ./events { Event, decisions_in, has_removals, note, readings_in, switches_in }
 import ./readings { Reading, SensorRange, Value }
 import ./refusals { Refusal, is_out_of_range }
 import ./store { Decision, Question, Store }
 import ./switches { Switch }
+import ./transactions { Attempt, Plan, Transaction }
 import ./watches { Watch, Watches }
 
 // How far an `at` may move the clock, once that has been set. A new store's is in 1970.
 const max_jump_days = 90
 const start_of_1971 = Moment.from_seconds(31_536_000)
-
-pub data Plan { question: Question, takes: Span, timeout: Span }
 
 pub type Step =
   | at(Moment)
@@ -28,24 +28,6 @@ pub type Step =
   | unwatch(name: Text)
   | cleanup(max_age: Span)
   | cleanup_range(SensorRange)
-
-pub data Attempt { evidence: List<Reading>, ends: Moment }
-
-// One that has no attempt is waiting for readings.
-pub data Transaction { question: Question, takes: Span, deadline: Moment, attempt: Attempt? }
-
-pub type Happening =
-  | stored(Reading)
-  | waiting(name: Text)
-  | picked(name: Text, evidence: List<Reading>)
-  | expired(name: Text, readings: List<Reading>)
-  | committed(Decision)
-  | timed_out(name: Text)
-  | switched(Switch)
-  | holds(watch: Text, action: Text)
-  | cleaned(removed: Int, kept: Int)
-
-pub data Event { at: Moment, happening: Happening }
 
 // What has to be saved. The readings are added to the saved ones, unless they replace them.
 pub data Changes { readings: List<Reading>, replaces_readings: Bool, decisions: List<Decision> }
@@ -88,22 +70,6 @@ pub type Engine {
     }
   }
 
-spec fn readings_in(events: [Event]) -> [Reading] {
-  events.flat_map(event => if event.happening is :stored(reading) { [reading] } else { [] })
-}
-
-spec fn decisions_in(events: [Event]) -> [Decision] {
-  events.flat_map(event => if event.happening is :committed(decision) { [decision] } else { [] })
-}
-
-spec fn switches_in(events: [Event]) -> [Switch] {
-  events.flat_map(event => if event.happening is :switched(switch) { [switch] } else { [] })
-}
-
-spec fn has_removals(events: [Event]) -> Bool {
-  any event in events { event.happening is :cleaned(removed, _) and removed > 0 }
-}
-
 spec fn Engine.accounts_for(self, question: Question, deadline: Moment) -> Bool {
   if @store.decisions.get(question.name) is some(decision) {
     decision.question == question and decision.committed <= deadline
@@ -118,22 +84,8 @@ spec fn Engine.waits_only_without_set(self) -> Bool {
   every transaction in @open { transaction.waits_only_without_set(@store) }
 }
 
-spec fn Transaction.waits_only_without_set(self, store: Store) -> Bool {
-  @attempt is not none or @question.demand.has_no_set(store.readings, store.now)
-}
-
 spec fn Engine.misses_no_lasting_set(self) -> Bool {
   every transaction in @open { transaction.misses_no_lasting_set(@store) }
-}
-
-spec fn Transaction.misses_no_lasting_set(self, store: Store) -> Bool {
-  if @is_sure_to_expire() {
-    @question.demand.has_no_set(store.readings, store.now + @takes)
-  }
-}
-
-spec fn Transaction.is_sure_to_expire(self) -> Bool {
-  @attempt is some(attempt) and not @question.demand.is_compatible(attempt.evidence, attempt.ends)
 }
 
 // Each set that's being worked on, and that of each new decision, either was being worked on
@@ -185,14 +137,6 @@ spec fn are_intact(open: [Transaction], store: Store) -> Bool {
   }
 }
 
-spec fn Transaction.is_intact(self, store: Store) -> Bool {
-  store.now <= @due()
-    and not store.decisions.has(@question.name)
-    and if @attempt is some(attempt) {
-      @question.demand.has_only_aged(store.readings, attempt.evidence, store.now)
-    }
-}
-
 // No round is overdue, and the name of each one that's to come is free.
 spec fn are_on_schedule(watches: Watches, open: [Transaction], store: Store) -> Bool {
   (every running in watches.running { store.now <= running.next_round })
@@ -230,14 +174,6 @@ pub fn Engine.resume(
   if open.any(transaction => watches.reserves(transaction.question.name)) { return none }
   if store.decisions.any((name, _) => watches.reserves(name)) { return none }
   Engine { loaded: proof_only(store), store, open, watches }
-}
-
-fn Transaction.can_resume(self, store: Store) -> Bool {
-  claim result == @is_intact(store)
-
-  if @due() < store.now or store.decisions.has(@question.name) { return false }
-  attempt = @attempt else return true
-  @question.demand.can_resume(store.readings, attempt.evidence, store.now)
 }
 
 pub fn Engine.apply(edit self, step: Step) {
@@ -429,11 +365,6 @@ fn Engine.time_after(self, span: Span) -> Moment {
   moment
 }
 
-// This isn't a method, since the engine's claims don't hold between a change and its event.
-fn note(edit events: List<Event>, at: Moment, take happening: Happening) {
-  events.push(Event { at, happening })
-}
-
 fn Engine.decide(edit self, plan: Plan) {
   require not @watches.reserves(plan.question.name)  // A script can't write such a name.
   claim if (old self).misses_no_lasting_set() { @misses_no_lasting_set() }
@@ -510,22 +441,6 @@ fn Engine.receive(edit self, reading: Reading) {
       _ = @pick(index)
     }
   }
-}
-
-// A new reading replaces a set only if that one is sure to expire, and the best one now will last.
-spec fn Transaction.replaces_only_expiring_set(self, before: Transaction, store: Store) -> Bool {
-  self == before
-    or (@is_restart_of(before, store)
-      and @attempt is not none
-      and (before.attempt is none or (before.is_sure_to_expire() and not @is_sure_to_expire())))
-}
-
-// How long a new set has to stay fresh for the transaction to take it. One that's waiting takes any
-// compatible set, and one whose own set will last takes none.
-fn Transaction.seeks_set_until(self, now: Moment) -> Moment? {
-  attempt = @attempt else return now
-  if @question.demand.expired(attempt.evidence, attempt.ends).is_empty() { return none }
-  now + @takes
 }
 
 // Starts an attempt, if there's a compatible set.
@@ -735,24 +650,6 @@ fn Engine.clean_up(edit self, max_age: Span) {
   note(edit @events, @store.now, :cleaned(removed, @store.readings.count()))
 }
 
-spec fn Transaction.has_lost_reading(self, before: Store, after: Store) -> Bool {
-  @attempt is some(attempt) and any one in attempt.evidence {
-    before.readings.stores(one) and not after.readings.stores(one)
-  }
-}
-
-// All of the work is to do again, and the deadline stays.
-spec fn Transaction.is_restart_of(self, before: Transaction, store: Store) -> Bool {
-  self == Transaction { ..before, attempt: @attempt }
-    and @waits_only_without_set(store)
-    and @misses_no_lasting_set(store)
-    and if @attempt is some(attempt) {
-      attempt.ends == store.now + @takes
-        and @question.demand.is_available(store.readings, attempt.evidence, store.now)
-        and @question.demand.is_unbeaten(store.readings, attempt.evidence, store.now)
-    }
-}
-
 fn Engine.clean_up_range(edit self, range: SensorRange) {
   claim every reading: Reading {
     @store.readings.stores(reading) == (old self).stores_after(:cleanup_range(range), reading)
@@ -808,20 +705,4 @@ fn Engine.start_again(edit self, marks: [Bool]) {
 
     if marks[index] { @pick_or_wait(index) }
   }
-}
-
-fn Transaction.stored_evidence(self, store: Store) -> List<Reading> {
-  claim every reading: Reading {
-    result.has(reading)
-      == (@attempt is some(attempt)
-        and attempt.evidence.has(reading)
-        and store.readings.stores(reading))
-  }
-
-  attempt = @attempt else return []
-  attempt.evidence.filter(reading => store.readings.has(reading))
-}
-
-fn Transaction.due(self) -> Moment {
-  if @attempt is some(attempt) { min(attempt.ends, @deadline) } else { @deadline }
 }

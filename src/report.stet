@@ -1,6 +1,7 @@
 // The text that the commands print. Times are in UTC.
 import time
-import ./engine { Engine, Event }
+import ./engine { Engine }
+import ./events { Event }
 import ./policy { Condition }
 import ./readings { Reading, Value }
 import ./store { Decision }

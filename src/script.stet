@@ -1,11 +1,12 @@
 // Reads a script, whose language README.md describes.
 import time
 import ./demand { Demand, Need, Needs, Span }
-import ./engine { Plan, Step }
+import ./engine { Step }
 import ./policy { Comparison, Condition, Policy, Rule }
 import ./readings { SensorRange, Value }
 import ./refusals { Refusal }
 import ./store { Question }
+import ./transactions { Plan }
 import ./watches { Count, Fallback, Period, Watch }
 
 pub data Mistake { line: Int, message: Text }

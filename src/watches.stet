@@ -1,10 +1,10 @@
 // The decisions that repeat: when each one's next round begins, and what a round's end calls for.
 import ./demand { Span }
-import ./engine { Plan }
 import ./readings { Reading }
 import ./refusals { Refusal, is_out_of_range }
 import ./store { Decision }
 import ./switches { Cause, Switch }
+import ./transactions { Plan }
 
 // The most rounds of one watch that a line of a script may begin.
 const max_rounds = 100_000
