@@ -399,8 +399,7 @@ fn Engine.begin(edit self, plan: Plan, deadline: Moment) {
     and not @watches.reserves(plan.question.name)
     and every open in @open { open.question.name != plan.question.name }
 
-  @open.push(Transaction { question: plan.question, takes: plan.takes, deadline, attempt: none })
-  @pick_or_wait(@open.size - 1)
+  @open.push(plan.begin(deadline, @store, edit @events))
 }
 
 fn Engine.receive(edit self, reading: Reading) {
@@ -435,38 +434,7 @@ fn Engine.receive(edit self, reading: Reading) {
       every i in 0..index { @open[i].misses_no_lasting_set(@store) }
     }
 
-    // It had no set that's fresh until then, so any such set that it has now includes this reading.
-    until = @open[index].seeks_set_until(@store.now) else continue
-    if @open[index].question.demand.has_set_near(@store.readings, reading, until) {
-      _ = @pick(index)
-    }
-  }
-}
-
-// Starts an attempt, if there's a compatible set.
-fn Engine.pick(edit self, index: Int) -> Bool {
-  claim result == not (old @open)[index].question.demand.has_no_set(@store.readings, @store.now)
-  claim if result {
-    @open[index].attempt is some(attempt)
-      and @open[index].question.demand.is_available(@store.readings, attempt.evidence, @store.now)
-      and @open[index].question.demand.is_unbeaten(@store.readings, attempt.evidence, @store.now)
-      and @open[index].misses_no_lasting_set(@store)
-  }
-
-  edit transaction = @open[index]
-  evidence = transaction.question.demand.search(@store.readings, @store.now) else return false
-  transaction.attempt = Attempt { evidence, ends: @store.now + transaction.takes }
-  note(edit @events, @store.now, :picked(@open[index].question.name, evidence))
-  true
-}
-
-fn Engine.pick_or_wait(edit self, index: Int) {
-  claim if (old @open)[index].attempt is none {
-    @open[index].is_restart_of((old @open)[index], @store)
-  }
-
-  if not @pick(index) {
-    note(edit @events, @store.now, :waiting(@open[index].question.name))
+    @open[index].after_reading(reading, @store, edit @events)
   }
 }
 
@@ -544,12 +512,7 @@ fn Engine.run_until(edit self, moment: Moment) {
     proof follows_in_turn(old self, previous, self)
 
     spec stopped = self
-    if @open[index].attempt is some(attempt) and attempt.ends <= @store.now {
-      @finish(index, attempt.evidence)
-    } else {
-      @time_out(index)
-    }
-
+    @settle(index)
     proof follows_in_turn(old self, stopped, self)  // The commit, the new start or the timeout.
   }
 
@@ -574,40 +537,24 @@ fn Engine.set_clock(edit self, moment: Moment) {
   @store.set_clock(moment)
 }
 
-fn Engine.time_out(edit self, index: Int) {
-  proved require 0 <= index < @open.size
-    and @open[index].deadline == @store.now
-    and if @open[index].attempt is some(attempt) { @store.now < attempt.ends }
+// Lets a transaction do what's due. If that ends it, and it's a round, its watch may then call for
+// an action.
+fn Engine.settle(edit self, index: Int) {
+  proved require 0 <= index < @open.size and @open[index].due() == @store.now
   claim @follows(old self)
   claim @watches.has_schedule_of(old @watches)
 
-  name = @open.remove(index).question.name
-  note(edit @events, @store.now, :timed_out(name))
-  if @watches.after_timeout(name, @store.now) is some(switch) { @call_for(switch) }
-}
-
-fn Engine.finish(edit self, index: Int, evidence: [Reading]) {
-  proved require 0 <= index < @open.size
-    and @open[index].attempt is some(attempt)
-    and attempt.evidence == evidence
-    and attempt.ends == @store.now
-  claim @follows(old self)
-  claim @watches.has_schedule_of(old @watches)
-
-  question = @open[index].question
-  if @store.commit(question, evidence) is some(decision) {
-    _ = @open.remove(index)
-    note(edit @events, @store.now, :committed(decision))
-    if @watches.after_commit(decision) is some(switch) { @call_for(switch) }
-    return
+  match @open[index].settle(edit @store, edit @events) {
+    :started_again => {}
+    :committed(decision) => {
+      _ = @open.remove(index)
+      if @watches.after_commit(decision) is some(switch) { @call_for(switch) }
+    }
+    :timed_out => {
+      name = @open.remove(index).question.name
+      if @watches.after_timeout(name, @store.now) is some(switch) { @call_for(switch) }
+    }
   }
-
-  // Only expiry can spoil a set that was picked.
-  expired = question.demand.expired(evidence, @store.now)
-  prove not expired.is_empty()
-  note(edit @events, @store.now, :expired(question.name, expired))
-  @open[index].attempt = none
-  @pick_or_wait(index)
 }
 
 fn Engine.call_for(edit self, switch: Switch) {
@@ -669,40 +616,20 @@ fn Engine.clean_up_range(edit self, range: SensorRange) {
   claim @has_best_sets_since(old self)
   claim @keeps_good_sets_of(old self)
 
-  // A set may already lack an expired reading, after a cleanup by age. That doesn't restart it.
-  in_use = @open.map(transaction => transaction.stored_evidence(@store))
+  was_stored = @open.map(transaction => transaction.stored_evidence(@store))
   removed = @store.clean_up_range(range)
   note(edit @events, @store.now, :cleaned(removed, @store.readings.count()))
-
-  // Every spoiled set is dropped before any new pick, which needs the engine to be intact.
-  is_spoiled = in_use.map(set => not set.all(reading => @store.readings.has(reading)))
-  for index in 0..@open.size {
-    if is_spoiled[index] { @open[index].attempt = none }
-  }
-
-  @start_again(is_spoiled)
-}
-
-// Each of the marked transactions, which has no set, picks or waits.
-fn Engine.start_again(edit self, marks: [Bool]) {
-  proved require marks.size == @open.size and every i, transaction in @open {
-    if marks[i] { transaction.attempt is none }
-  }
-
-  claim @open.size == old @open.size and every i, before in old @open {
-    if marks[i] { @open[i].is_restart_of(before, @store) } else { @open[i] == before }
-  }
 
   for index in 0..@open.size {
     invariant every i in index..@open.size { @open[i] == (old @open)[i] }
     invariant every i in 0..index {
-      if marks[i] {
+      if (old @open)[i].has_lost_reading(old @store, @store) {
         @open[i].is_restart_of((old @open)[i], @store)
       } else {
         @open[i] == (old @open)[i]
       }
     }
 
-    if marks[index] { @pick_or_wait(index) }
+    @open[index].after_range(was_stored[index], @store, edit @events)
   }
 }
