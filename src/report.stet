@@ -34,10 +34,8 @@ pub fn switch_line(switch: Switch) -> Text {
   "{time_text(switch.at)} {switch.watch} switched to {switch.action} on {cause}\n"
 }
 
-pub fn reading_line(reading: Reading) -> Text { reading_text(reading) + "\n" }
-
-fn reading_text(reading: Reading) -> Text {
-  "{reading.sensor} {value_text(reading.value)} taken {time_text(reading.taken)}"
+pub fn reading_line(reading: Reading) -> Text {
+  "{reading.sensor} {value_text(reading.value)} taken {time_text(reading.taken)}\n"
 }
 
 // Gives all that's needed to check the decision by hand.
@@ -46,7 +44,7 @@ pub fn decision_text(decision: Decision) -> Text {
   var text = "{question.name}: {decision.action}, committed {time_text(decision.committed)}\n"
   for index, reading in decision.evidence {
     (age, limit) = (decision.committed - reading.taken, question.demand.needs[index].max_age)
-    text += "  {reading_text(reading)}, {age} old, limit {limit}\n"
+    text += "  {reading_line(reading).trim_end()}, {age} old, limit {limit}\n"
   }
 
   times = decision.evidence.map(reading => reading.taken).sorted()
