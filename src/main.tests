@@ -3,8 +3,7 @@ import codec
 import server/scenarios {
   CommandResult, read_file_bytes, remove_file, run_command, start_command, write_file,
 }
-
-const evening: [u8] = embed "../examples/evening.txt"
+import ./end_to_end/tool { block, cut_off_at, evening, mistake_at, run_script, with_tool }
 
 const evening_output = """
   2027-01-07T18:00:25Z outage picked battery=28 (25s old), load=1650 (10s old), grid=0 (25s old)
@@ -19,12 +18,8 @@ const evening_output = """
 
   """
 
-fn with_tool(scene: fn()) {
-  scenarios.run(main, autostart: false, files: [("evening", evening)], scene)
-}
-
 test "the example, from a file or from standard input" with scenarios {
-  with_tool(() => {
+  with_tool([("evening", evening)], () => {
     result = if each(true, false) {
       run_command("run home evening")
     } else {
@@ -36,11 +31,9 @@ test "the example, from a file or from standard input" with scenarios {
 }
 
 test "each exit code" with scenarios {
-  with_tool(() => {
-    expect run_command("run home", input: "wait 1s\nat 1970-01-01T00:00:00Z\n") == CommandResult {
-      exit_code: 1,
-      stderr: "fresh: line 2: the clock is at 1970-01-01T00:00:01Z, and can't go back\n",
-    }
+  with_tool([("evening", evening)], () => {
+    expect run_command("run home", input: "wait 1s\nat 1970-01-01T00:00:00Z\n")
+      == mistake_at(2, "the clock is at 1970-01-01T00:00:01Z, and can't go back")
 
     expect run_command("run home x")
       == CommandResult { exit_code: 2, stderr: "fresh: \"x\": no such file or folder\n" }
@@ -49,13 +42,6 @@ test "each exit code" with scenarios {
     process.close_output()
     expect process.wait_for_exit(1m) == 3
   })
-}
-
-// Runs a script that has to succeed, and returns what it printed.
-fn run_script(script: Str) -> Text {
-  result = run_command("run home", input: script)
-  expect result.exit_code == 0 and result.stderr == ""
-  result.stdout
 }
 
 test "a script does the same when it's split between two runs, after any step" with scenarios {
@@ -72,7 +58,7 @@ test "a script does the same when it's split between two runs, after any step" w
 }
 
 test "a script with a mistake changes nothing" with scenarios {
-  with_tool(() => {
+  with_tool([("evening", evening)], () => {
     failed = run_command("run home", input: concat([evening, "oops\n"]))
     expect failed.exit_code == 1 and failed.stdout == ""
     expect run_command("run home evening").stdout == evening_output
@@ -174,7 +160,7 @@ const outage_evidence = """
   """
 
 test "decisions are printed with their evidence" with scenarios {
-  with_tool(() => {
+  with_tool([("evening", evening)], () => {
     _ = run_command("run home evening")
     expect run_command("decisions home outage") == CommandResult { stdout: outage_evidence }
     expect run_command("decisions home").stdout
@@ -197,24 +183,20 @@ test "readings are printed by sensor and time" with scenarios {
   })
 }
 
-fn decide(name: Str, sensor: Str, takes: Duration = 0s) -> Text {
-  "decide {name}\nneed {sensor} within 1m\ntakes {takes}\ntimeout 1m\notherwise rest\nend\n"
-}
-
 test "a reading can't be kept fresh by waits that are too short to count" with scenarios {
   with_tool(() => {
     waits = "wait 999ns\n".repeat(2000)
-    script = "reading grid 0\nwait 1m\n{waits}{decide("late", "grid")}"
-    expect run_command("run home", input: script) == CommandResult {
-      exit_code: 1,
-      stderr: "fresh: line 3: a duration can't be finer than a microsecond\n",
-    }
+    script = "reading grid 0\nwait 1m\n{waits}{block("decide late", within: 1m)}"
+    expect run_command("run home", input: script)
+      == mistake_at(3, "a duration can't be finer than a microsecond")
   })
 }
 
 test "status shows the open transactions, until they end" with scenarios {
+  working = block("decide a", takes: 5s, timeout: 1m)
+  waiting = block("decide b", sensor: "load", timeout: 1m)
   with_tool(() => {
-    _ = run_script("reading grid 0\n" + decide("a", "grid", 5s) + decide("b", "load") + "wait 1s\n")
+    _ = run_script("reading grid 0\n{working}{waiting}wait 1s\n")
     expect run_command("status home").stdout.lines() == [
       "clock 1970-01-01T00:00:01Z",
       "readings 1",
@@ -223,17 +205,10 @@ test "status shows the open transactions, until they end" with scenarios {
       "open b: waiting, times out 1970-01-01T00:01:00Z",
     ]
     expect run_script("wait 2m\n")
-      == "1970-01-01T00:00:05Z a committed rest\n1970-01-01T00:01:00Z b timed out\n"
+      == "1970-01-01T00:00:05Z a committed run\n1970-01-01T00:01:00Z b timed out\n"
     expect run_command("status home").stdout
       == "clock 1970-01-01T00:02:01Z\nreadings 1\ndecisions 1\n"
   })
-}
-
-fn cut_off_at(line: Int) -> CommandResult {
-  CommandResult {
-    exit_code: 1,
-    stderr: "fresh: line {line}: this line has no line ending, and may have been cut off\n",
-  }
 }
 
 const waits_for_battery = """
@@ -283,7 +258,7 @@ test "a cleanup of a thousand readings prints its count in plain digits" with sc
 
 test "every count and line number is in plain digits, past a thousand too" with scenarios {
   script = List.filled_by(1234, n => {
-    "reading grid 0\n{decide("d{n}", "grid")}wait 1s\nreading load 0\n"
+    "reading grid 0\n{block("decide d{n}")}wait 1s\nreading load 0\n"
   })
 
   with_tool(() => {
@@ -295,14 +270,9 @@ test "every count and line number is in plain digits, past a thousand too" with 
   })
 }
 
-// Returns a block with the given lines added.
-fn watch_gen(lines: Str) -> Text {
-  "watch gen\nneed grid within 30s\ntimeout 50s\nif grid < 180 then run\notherwise rest\n{lines}end\n"
-}
-
 test "a watch's rounds go on in a later run" with scenarios {
   with_tool(() => {
-    expect run_script(watch_gen("every 1m\n")) == "1970-01-01T00:00:00Z gen#1 waiting\n"
+    expect run_script(block("watch gen", "every 1m\n")) == "1970-01-01T00:00:00Z gen#1 waiting\n"
     expect run_script("wait 1m\n")
       == "1970-01-01T00:00:50Z gen#1 timed out\n1970-01-01T00:01:00Z gen#2 waiting\n"
     expect run_command("status home").stdout.lines()[3..] == [
@@ -313,12 +283,10 @@ test "a watch's rounds go on in a later run" with scenarios {
 }
 
 test "a watch that starts before the clock is set is a mistake" with scenarios {
-  input = watch_gen("every 1m\n") + "at 2027-01-07T19:00:00+01:00\n"
+  input = block("watch gen", "every 1m\n") + "at 2027-01-07T19:00:00+01:00\n"
   with_tool(() => {
-    expect run_command("run home", input: input) == CommandResult {
-      exit_code: 1,
-      stderr: "fresh: line 8: that would begin over 100000 rounds of gen\n",
-    }
+    expect run_command("run home", input: input)
+      == mistake_at(8, "that would begin over 100000 rounds of gen")
   })
 }
 
@@ -344,7 +312,7 @@ test "a store from before watches still opens, and can be given one" with scenar
       write_file("home/{name}", codec.from_hex(hex) else panic("it's hex"))
     }
 
-    _ = run_script(watch_gen("every 1m\n"))
+    _ = run_script(block("watch gen", "every 1m\n"))
     expect run_command("status home").stdout.lines()[..4] == [
       "clock 1970-01-01T00:00:01Z",
       "readings 1",
@@ -356,9 +324,9 @@ test "a store from before watches still opens, and can be given one" with scenar
 
 test "a hold outlasts the run and the watch that gave it" with scenarios {
   with_tool(() => {
-    _ = run_script("reading grid 0\n" + watch_gen("every 1m\nhold run 61s\n"))
+    _ = run_script("reading grid 0\n" + block("watch gen", "every 1m\nhold run 61s\n"))
     _ = run_script("wait 1s\nunwatch gen\nreading grid 220\n")
-    expect run_script(watch_gen("every 1m\n"))
+    expect run_script(block("watch gen", "every 1m\n"))
       .ends_with("gen#2 committed rest\n1970-01-01T00:00:01Z gen holds run\n")
     expect run_command("status home").stdout
       .ends_with("watch gen: run since 1970-01-01T00:00:00Z, next round 1970-01-01T00:01:01Z\n")
@@ -374,7 +342,7 @@ fn actions(printed: Str) -> List<Text> {
 
 test "a fallback is called for at each timeout from its count on, but waits for a hold"
     with scenarios {
-  script = "reading grid 0\n" + watch_gen("every 1m\nhold run 4m\nfallback rest after 2\n")
+  script = "reading grid 0\n" + block("watch gen", "every 1m\nhold run 4m\nfallback rest after 2\n")
   with_tool(() => {
     expect actions(run_script(script + "wait 1h\n")) == [
       "00:00:00 gen switched to run on gen#1",
@@ -388,9 +356,9 @@ test "a fallback is called for at each timeout from its count on, but waits for 
 
 test "a commit or a restart makes timeouts count from zero, and a stopped watch's don't count"
     with scenarios {
-  block = watch_gen("every 1m\nfallback idle after 2\n")
+  watch = block("watch gen", "every 1m\nfallback idle after 2\n")
   with_tool(() => {
-    expect actions(run_script(block + "wait 1m\nunwatch gen\n" + block + "wait 1m\n")).is_empty()
+    expect actions(run_script(watch + "wait 1m\nunwatch gen\n" + watch + "wait 1m\n")).is_empty()
     expect actions(run_script("reading grid 0\nwait 3m\n"))
       == ["00:02:00 gen switched to run on gen#4", "00:04:50 gen switched to idle on fallback"]
   })
@@ -535,23 +503,21 @@ test "two watches take turns, and cleanup keeps what a running one could use" wi
 }
 
 test "a hold for an action that the watch never gives is a mistake" with scenarios {
-  input = "at 2027-01-07T19:00:00+01:00\n" + watch_gen("every 1m\nhold runn 15m\n")
+  input = "at 2027-01-07T19:00:00+01:00\n" + block("watch gen", "every 1m\nhold runn 15m\n")
   with_tool(() => {
-    expect run_command("run home", input: input) == CommandResult {
-      exit_code: 1,
-      stderr: "fresh: line 9: this `watch` holds runn, but never gives it\n",
-    }
+    expect run_command("run home", input: input)
+      == mistake_at(9, "this `watch` holds runn, but never gives it")
   })
 }
 
 test "switches are printed for all watches or one, even one that has stopped" with scenarios {
-  block = watch_gen("every 1m\n")
+  watch = block("watch gen", "every 1m\n")
   (gen, fan) = ("gen switched to run on gen#1\n", "fan switched to run on fan#1\n")
   with_tool(() => {
     _ = run_script(
-      block.replace("gen", "idle") + "unwatch idle\nreading grid 0\n" + decide("d", "grid")
+      watch.replace("gen", "idle") + "unwatch idle\nreading grid 0\n" + block("decide d")
     )
-    _ = run_script(block + block.replace("gen", "fan") + "unwatch gen\n")
+    _ = run_script(watch + watch.replace("gen", "fan") + "unwatch gen\n")
     expect run_command("switches home")
       == CommandResult { stdout: "1970-01-01T00:00:00Z {gen}1970-01-01T00:00:00Z {fan}" }
     expect run_command("switches home gen")
@@ -566,7 +532,7 @@ test "a watch leaves alone a file of the user's that's named switches" with scen
   with_tool(() => {
     _ = run_script("reading grid 0\n")
     write_file("home/switches", "mine")
-    expect run_script(watch_gen("every 1m\n")).contains("switched")
+    expect run_script(block("watch gen", "every 1m\n")).contains("switched")
     expect read_file_bytes("home/switches") == "mine".bytes
   })
 }
@@ -623,7 +589,7 @@ test "a range of false readings is removed, and right ones can take their place"
       """
 
     expect run_command("run home", input: backward)
-      == CommandResult { exit_code: 1, stderr: "fresh: line 2: `from` can't be later than `to`\n" }
+      == mistake_at(2, "`from` can't be later than `to`")
 
     expect run_command("readings home").stdout == """
       battery 61 taken 2027-01-07T18:00:00Z
@@ -756,22 +722,17 @@ test "a range takes what a watch could use, and its round starts again" with sce
 test "a range leaves a cited reading as evidence, and a later run can't pick a removed one"
     with scenarios {
   with_tool(() => {
-    _ = run_script("reading grid 0\n" + decide("a", "grid") + "wait 1s\nreading grid 5\n")
+    _ = run_script("reading grid 0\n" + block("decide a") + "wait 1s\nreading grid 5\n")
     told = run_command("decisions home a")
     expect run_script("cleanup grid from 1970-01-01T00:00:00Z to 9999-12-31T23:59:59Z\n")
       == "1970-01-01T00:00:01Z cleanup removed 1 reading, kept 1\n"
     expect run_command("decisions home a") == told
-    expect run_script(decide("b", "grid")).contains("b picked grid=0 (1s old)")
+    expect run_script(block("decide b")).contains("b picked grid=0 (1s old)")
   })
 }
 
-fn grid_block(head: Str, within: Str, takes: Str, timeout: Str, more: Str = "") -> Text {
-  "{head}\n{more}need grid within {within}\ntakes {takes}\ntimeout {timeout}\n"
-    + "if grid < 180 then run\notherwise rest\nend\n"
-}
-
 const out_of_step = "at 2027-01-07T19:00:00Z\nreading grid 0\nwait 5s\n"
-  + grid_block("watch gen", "10s", "6s", "50s", "every 1m\nfallback rest after 3\n")
+  + block("watch gen", "every 1m\nfallback rest after 3\n", within: 10s, takes: 6s)
   + "wait 1s\n"
 
 test "a round whose reading can't last takes the next one that can" with scenarios {
@@ -796,11 +757,17 @@ test "with a healthy meter, all of an hour's rounds commit" with scenarios {
 
 test "one reading restarts and wakes transactions in the order in which they began" with scenarios {
   script = "at 2027-01-07T19:00:00Z\nreading grid 0\nreading battery 40\nwait 5s\n"
-    + grid_block("decide first", "10s", "6s", "1m")
-    + grid_block("decide waits", "4s", "0s", "1m")
-    + grid_block("decide lasts", "10s", "5s", "1m")
-    + grid_block("decide late", "10s", "6s", "8s")
-    + grid_block("decide both", "10s", "6s", "1m", "need battery within 10s\napart 10s\n")
+    + block("decide first", within: 10s, takes: 6s, timeout: 1m)
+    + block("decide waits", within: 4s, timeout: 1m)
+    + block("decide lasts", within: 10s, takes: 5s, timeout: 1m)
+    + block("decide late", within: 10s, takes: 6s, timeout: 8s)
+    + block(
+      "decide both",
+      "need battery within 10s\napart 10s\n",
+      within: 10s,
+      takes: 6s,
+      timeout: 1m,
+    )
     + "wait 3s\nreading grid 1 taken 2027-01-07T19:00:03Z\n"
   with_tool(() => {
     expect run_script(script) == """
@@ -828,13 +795,16 @@ test "one reading restarts and wakes transactions in the order in which they beg
 }
 
 test "a block that takes longer than a reading may be old is a mistake" with scenarios {
-  input = "at 2027-01-07T19:00:00Z\nreading grid 0\nreading battery 40\n"
-    + grid_block("decide never", "10s", "11s", "1m", "need battery within 5m\napart 20s\n")
+  input = "at 2027-01-07T19:00:00Z\nreading grid 0\nreading battery 40\n" + block(
+    "decide never",
+    "need battery within 5m\napart 20s\n",
+    within: 10s,
+    takes: 11s,
+    timeout: 1m,
+  )
   with_tool(() => {
-    expect run_command("run home", input: input) == CommandResult {
-      exit_code: 1,
-      stderr: "fresh: line 12: this `decide` takes longer than its `within` for grid\n",
-    }
+    expect run_command("run home", input: input)
+      == mistake_at(12, "this `decide` takes longer than its `within` for grid")
   })
 }
 
@@ -863,11 +833,8 @@ test "a stored block that can never commit carries on" with scenarios {
 }
 
 fn too_far_at(line: Int, now: Str) -> CommandResult {
-  CommandResult {
-    exit_code: 1,
-    stderr: "fresh: line {line}: the clock is at {now}, and `at` can't move it forward by more than "
-      + "90 days. If you mean to, use `wait`\n",
-  }
+  limit = "`at` can't move it forward by more than 90 days"
+  mistake_at(line, "the clock is at {now}, and {limit}. If you mean to, use `wait`")
 }
 
 test "a wrong year is a mistake, so the right time still works and the readings stay"
@@ -903,7 +870,7 @@ test "`at` may go any distance from 1970 and then 90 days, and `wait` may go fur
 
 test "`at least` moves the clock only forward, and no further than `at` may" with scenarios {
   script = "at least 2027-07-16T19:00:02Z\nreading grid 0 taken 2027-07-16T19:00:02Z\n"
-    + grid_block("decide gen", "10s", "2s", "1m", "need load within 10s\napart 5s\n")
+    + block("decide gen", "need load within 10s\napart 5s\n", within: 10s, takes: 2s, timeout: 1m)
     + "at least 2027-07-16T19:00:01Z\nreading load 1650 taken 2027-07-16T19:00:01Z\n"
     + "at least 2027-07-16T19:00:02Z\nat least 2027-07-16T20:00:05+01:00\ncleanup 200d\n"
   with_tool(() => {
@@ -1015,10 +982,8 @@ test "a cited reading can be repeated and picked after a range, but not given an
         """
 
     input = "reading load 800\nreading load 1600 taken 2027-01-07T18:00:05Z\n"
-    expect run_command("run home", input: input) == CommandResult {
-      exit_code: 1,
-      stderr: "fresh: line 2: this sensor already has another value at that time\n",
-    }
+    expect run_command("run home", input: input)
+      == mistake_at(2, "this sensor already has another value at that time")
 
     expect run_command("readings home load").stdout == "load 1650.5 taken 2027-01-07T18:00:05Z\n"
   })

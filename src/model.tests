@@ -6,8 +6,8 @@ import time
 import server/scenarios {
   CommandResult, power_loss, read_file, read_file_bytes, run_command, write_file,
 }
-import ./folders { link_copy }
-import ./main
+import ./end_to_end/folders { link_copy }
+import ./end_to_end/tool { cut_off_at, run_script, saved_contents, with_tool }
 import ./report
 import ./samples { new_engine }
 import ./script
@@ -510,13 +510,9 @@ fn Model.contents(self) -> List<CommandResult> {
   [@status(), @readings(), @decisions(), @switches()].map(stdout => CommandResult { stdout })
 }
 
-fn saved_contents(folder: Str = "home") -> List<CommandResult> {
-  ["status", "readings", "decisions", "switches"].map(command => run_command("{command} {folder}"))
-}
-
 fn run_valid_script(edit model: Model, edit rng: random.Rng, folder: Str = "home") {
-  result = run_command("run {folder}", input: model.valid_script(edit rng))
-  expect result == CommandResult { stdout: replace(edit model.printed, "") }
+  printed = run_script(model.valid_script(edit rng), folder)
+  expect printed == replace(edit model.printed, "")
 }
 
 test "each run leaves in the files what the model has, and one with a mistake leaves nothing" (
@@ -524,7 +520,7 @@ test "each run leaves in the files what the model has, and one with a mistake le
 ) with scenarios {
   var rng = random.new(seed)
   var model = Model { tick: ticks[rng.below(ticks.size)] }
-  scenarios.run(main.main, autostart: false, () => {
+  with_tool(() => {
     for _ in 0..8 {
       run_valid_script(edit model, edit rng)
       if rng.below(3) == 0 {
@@ -545,7 +541,7 @@ test "a script gives the same answers in one run as with a run for each step" (s
   var model = Model { tick: ticks[rng.below(ticks.size)] }
   steps = List.filled_by(60, _ => model.step(edit rng)).filter(move => not move.is_refused)
   scripts = steps.map(move => move.lines)
-  scenarios.run(main.main, autostart: false, () => {
+  with_tool(() => {
     runs: List<Text> = if each(true, false) { scripts } else { [scripts.join("")] }
     expect runs.map(input => run_command("run home", input: input).stdout).join("") == model.printed
     expect saved_contents() == model.contents()
@@ -565,18 +561,14 @@ test "a script that's cut off anywhere in a line changes nothing, and can then b
   seed: u64,
 ) with scenarios {
   var rng = random.new(seed), model = Model { tick: 1s }
-  scenarios.run(main.main, autostart: false, () => {
+  with_tool(() => {
     run_valid_script(edit model, edit rng)
     before = own_files.map(name => read_file_bytes("home/{name}"))
     whole = model.dressed_script(edit rng)
     lines = whole.bytes.split('\n').list()
     cut_line = rng.below(lines.size)
     start = lines[..cut_line].sum(line => line.size + 1)
-    refusal = CommandResult {
-      exit_code: 1,
-      stderr: "fresh: line {cut_line + 1}: this line has no line ending, and may have been cut off\n",
-    }
-
+    refusal = cut_off_at(cut_line + 1)
     for size in 1..=lines[cut_line].size {
       part = whole.bytes[..start + size]
       write_file("part", part)
@@ -601,7 +593,7 @@ fn similar_name(edit rng: random.Rng) -> Text {
 test "runs leave alone every file in the folder but the store's own four" (seed: u64)
     with scenarios {
   var rng = random.new(seed), model = Model { tick: 1s }, others = Set<Text>()
-  scenarios.run(main.main, autostart: false, () => {
+  with_tool(() => {
     for _ in 0..8 {
       run_valid_script(edit model, edit rng)
       for name in others { expect read_file("home/{name}") == "my {name}" }
@@ -621,7 +613,7 @@ test "whatever fails, any script is all or nothing, and the next one carries on 
   seed: u64,
 ) with scenarios {
   var rng = random.new(seed), model = Model { tick: 1s }
-  scenarios.run(main.main, autostart: false, () => {
+  with_tool(() => {
     for _ in 0..2 { run_valid_script(edit model, edit rng) }
 
     var after = copy model
@@ -647,7 +639,7 @@ test "among copies that are made of hard links, a run changes only its own" (see
     with scenarios {
   var rng = random.new(seed)
   var models: List<Model> = [Model { tick: 1s }]
-  scenarios.run(main.main, autostart: false, () => {
+  with_tool(() => {
     for _ in 0..10 {
       index = rng.below(models.size)
       run_valid_script(edit models[index], edit rng, "store{index}")

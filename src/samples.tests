@@ -6,6 +6,8 @@ import ./readings { Reading, Readings, SensorRange, Value }
 import ./store { Question, Store }
 import ./watches { Watches }
 
+pub const cut_off = "this line has no line ending, and may have been cut off"
+
 pub fn second(n: Int) -> Moment { Moment.from_seconds(n) }
 
 pub fn reading(sensor: Str, taken: Int, value: Value = 1) -> Reading {

@@ -1,4 +1,4 @@
-import ./samples { new_engine, range, second }
+import ./samples { cut_off, new_engine, range, second }
 
 fn steps(script: [u8]) -> List<Step> {
   var all = List<Step>()
@@ -229,8 +229,6 @@ test "however its lines end, each step of a script is read, or the script is ref
     expect lines.any(line => line.2 is :cr)
   }
 }
-
-const cut_off = "this line has no line ending, and may have been cut off"
 
 test "a cut is reported at its line, and is only missed between two lines outside a block" {
   script = "wait 5s  # iná\n\n{block}reading battery 85\n".replace("\n", each("\n", "\r\n"))

@@ -2,7 +2,7 @@
 import server/scenarios {
   check_all_or_nothing, check_concurrent, power_loss, read_file_bytes, run_command,
 }
-import ./main
+import ./tool { with_tool }
 
 const earlier = """
   at 2027-01-07T18:00:00Z
@@ -28,10 +28,8 @@ const compact = "{append}cleanup 0s\n"
 const reads: List<Text> = ["status home", "readings home", "decisions home"]
 
 fn with_scripts(scene: fn()) {
-  scenarios.run(
-    main.main,
-    autostart: false,
-    files: [
+  with_tool(
+    [
       ("earlier", earlier),
       ("append", append),
       ("compact", compact),

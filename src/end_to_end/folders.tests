@@ -5,11 +5,11 @@ import sim
 import server/scenarios {
   CommandResult, check_all_or_nothing, check_concurrent, main_host, run_command,
 }
-import ./main
+import ./tool { block, run_script, saved_contents, with_tool }
 
 // Stores a reading and commits a decision on it.
 fn work(name: Str) -> Text {
-  "wait 1s\nreading {name} 1\ndecide {name}\nneed {name} within 1s\ntimeout 1s\notherwise run\nend\n"
+  "wait 1s\nreading {name} 1\n" + block("decide {name}", sensor: name)
 }
 
 // There's one for each way in which a run changes the files.
@@ -18,16 +18,6 @@ table Script | text: Str {
   store      | "wait 1s\nreading grid 5\n"
   decide     | "wait 1s\nreading grid 7\ndecide d\nneed grid within 1s\ntimeout 1s\notherwise run\nend\n"
   clean_up   | "reading solar 3\nwait 1s\nreading load 9\ncleanup 0s\n"
-}
-
-fn run_script(folder: Str, script: Str) -> CommandResult {
-  result = run_command("run {folder}", input: script)
-  expect result.exit_code == 0 and result.stderr == ""
-  result
-}
-
-fn contents(folder: Str) -> List<CommandResult> {
-  ["status", "readings", "decisions"].map(command => run_command("{command} {folder}"))
 }
 
 fn files_in(folder: Path) -> List<(Text, List<u8>)> {
@@ -79,13 +69,13 @@ fn Swap.perform(self) {
 
 // A twin shows what a command does to a store when nothing is in its way.
 fn with_two_stores(swap: Swap, is_new: Bool, scene: fn()) {
-  scenarios.run(main.main, autostart: false, () => {
+  with_tool(() => {
     swap.make_home()
     if not is_new {
-      for folder in ["home", "first_twin"] { _ = run_script(folder, work("old")) }
+      for folder in ["home", "first_twin"] { _ = run_script(work("old"), folder) }
     }
 
-    for folder in ["other", "other_twin"] { _ = run_script(folder, work("mine") + work("more")) }
+    for folder in ["other", "other_twin"] { _ = run_script(work("mine") + work("more"), folder) }
     scene()
   })
 }
@@ -96,14 +86,14 @@ test "whenever its folder is swapped, a run saves in the store that it read, and
   (is_new, operation) = (each(false, true), each(1..=max_operations))
   with_two_stores(swap, is_new, () => {
     (first_files, other_files) = (files_in("home"), files_in("other"))
-    on_first = run_script("first_twin", script.text)
-    on_other = run_script("other_twin", script.text)
+    on_first = CommandResult { stdout: run_script(script.text, "first_twin") }
+    on_other = CommandResult { stdout: run_script(script.text, "other_twin") }
 
     result = run_meddled("run home", script.text, operation, () => swap.perform())
     if files_in("home") == other_files {
-      expect result == on_first and contents("archive") == contents("first_twin")
+      expect result == on_first and saved_contents("archive") == saved_contents("first_twin")
     } else {
-      expect result == on_other and contents("home") == contents("other_twin")
+      expect result == on_other and saved_contents("home") == saved_contents("other_twin")
       expect files_in("archive") == first_files
     }
   })
@@ -113,14 +103,14 @@ test "whenever its folder is removed, a run spares the store that takes its plac
   (script, is_new, operation) = (each(Script.all), each(false, true), each(1..=max_operations))
   with_two_stores(:remove_folder, is_new, () => {
     other_files = files_in("other")
-    on_first = run_script("first_twin", script.text)
-    on_other = run_script("other_twin", script.text)
+    on_first = CommandResult { stdout: run_script(script.text, "first_twin") }
+    on_other = CommandResult { stdout: run_script(script.text, "other_twin") }
 
     result = run_meddled("run home", script.text, operation, () => Swap.remove_folder.perform())
     if files_in("home") == other_files {
       expect result == on_first or (result.exit_code == 2 and result.stdout == "")
     } else {
-      expect result == on_other and contents("home") == contents("other_twin")
+      expect result == on_other and saved_contents("home") == saved_contents("other_twin")
     }
   })
 }
@@ -145,11 +135,11 @@ pub fn link_copy(from: Path, to: Path) {
 
 test "a store and a copy that's made of hard links each keep only their own new reading"
     with scenarios {
-  scenarios.run(main.main, autostart: false, () => {
-    _ = run_script("home", "reading battery 40\n")
+  with_tool(() => {
+    _ = run_script("reading battery 40\n")
     link_copy("home", "copy")
-    _ = run_script("home", "reading grid 0\n")
-    _ = run_script("copy", "reading load 900\n")
+    _ = run_script("reading grid 0\n")
+    _ = run_script("reading load 900\n", "copy")
 
     taken = "taken 1970-01-01T00:00:00Z\n"
     expect run_command("readings home")
@@ -164,17 +154,21 @@ test "whenever a copy is made of hard links, each store goes on with only its ow
     with scenarios {
   (script, operation) = (each(Script.all), each(1..=max_operations))
   (first, second) = each(("home", "copy"), ("copy", "home"))
-  scenarios.run(main.main, autostart: false, () => {
-    for folder in ["home", "home_twin", "copy_twin"] { _ = run_script(folder, work("old")) }
+  with_tool(() => {
+    for folder in ["home", "home_twin", "copy_twin"] { _ = run_script(work("old"), folder) }
     expect run_meddled("run home", script.text, operation, () => link_copy("home", "copy"))
-      == run_script("home_twin", script.text)
-    if contents("copy") != contents("copy_twin") { _ = run_script("copy_twin", script.text) }
-
-    for folder in [first, second, "{first}_twin", "{second}_twin"] {
-      _ = run_script(folder, Script.clean_up.text + work(folder[..4]))
+      == CommandResult { stdout: run_script(script.text, "home_twin") }
+    if saved_contents("copy") != saved_contents("copy_twin") {
+      _ = run_script(script.text, "copy_twin")
     }
 
-    for folder in [first, second] { expect contents(folder) == contents("{folder}_twin") }
+    for folder in [first, second, "{first}_twin", "{second}_twin"] {
+      _ = run_script(Script.clean_up.text + work(folder[..4]), folder)
+    }
+
+    for folder in [first, second] {
+      expect saved_contents(folder) == saved_contents("{folder}_twin")
+    }
   })
 }
 
@@ -183,8 +177,8 @@ const both_stores: List<Text> = [
 ]
 
 fn with_copy(scene: fn()) {
-  scenarios.run(main.main, autostart: false, () => {
-    _ = run_script("home", work("old"))
+  with_tool(() => {
+    _ = run_script(work("old"))
     link_copy("home", "copy")
     scene()
   })
