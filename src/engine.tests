@@ -1,5 +1,9 @@
+import random
 import time
+import ./model { Model }
+import ./report
 import ./samples { new_engine, question, range, reading, second }
+import ./script
 
 fn sample(sensor: Str) -> Step { :reading(sensor, 1, none) }
 
@@ -290,4 +294,24 @@ test "`at least` begins rounds and is limited as `at` is, and does nothing for a
 
   unmoved = after(steps + [:at_least(second(each(0, -1, -60_000_000_000)))])
   expect unmoved.store.now == second(0) and unmoved.events == after(steps).events
+}
+
+test "the engine agrees with the model after every step" (seed: u64) {
+  var rng = random.new(seed), engine = new_engine()
+  var model = Model.with_random_tick(edit rng)
+  for _ in 0..150 {
+    (move, seen) = (model.step(edit rng), engine.events.size)
+    if move.is_refused {
+      expect script.each_step(move.lines, step => engine.apply(step)) fails script.Mistake { .. }
+    } else {
+      script.each_step(move.lines, step => engine.apply(step))
+    }
+
+    printed = engine.events[seen..].filter_map(report.event_line).join("")
+    expect printed == model.take_printed()
+    expect report.status_lines(engine).join("") == model.status()
+    expect engine.store.readings.all().map(report.reading_line).join("") == model.readings()
+    expect engine.store.decisions.values().map(report.decision_text).join("") == model.decisions()
+    expect engine.store.switches.all.map(report.switch_line).join("") == model.switches()
+  }
 }

@@ -3,14 +3,7 @@
 // every set of readings.
 import random
 import time
-import server/scenarios {
-  CommandResult, power_loss, read_file, read_file_bytes, run_command, write_file,
-}
-import ./end_to_end/folders { link_copy }
-import ./end_to_end/tool { cut_off_at, run_script, saved_contents, with_tool }
-import ./report
-import ./samples { new_engine }
-import ./script
+import server/scenarios { CommandResult }
 
 // There are few of each, so that steps often meet.
 const sensors: List<Text> = ["battery", "grid", "load"]
@@ -52,7 +45,7 @@ data Repeat {
 
 data Change { watch: Text, at: Int, action: Text, held_until: Int, line: Text }
 
-type Model {
+pub type Model {
   tick: Duration,
   now: Int = 0,
   samples: List<Sample> = [],
@@ -65,7 +58,11 @@ type Model {
 }
 
 // A step's lines, and whether the program should refuse them.
-data Move { lines: Text, is_refused: Bool = false }
+pub data Move { lines: Text, is_refused: Bool = false }
+
+pub fn Model.new(tick: Duration = 1s) -> Model { Model { tick } }
+
+pub fn Model.with_random_tick(edit rng: random.Rng) -> Model { Model(ticks[rng.below(ticks.size)]) }
 
 fn Job.is_fresh(self, sample: Sample, now: Int) -> Bool {
   @wants.any(want => want.sensor == sample.sensor and now - sample.taken <= want.age)
@@ -405,7 +402,7 @@ fn Model.clean_up_range(edit self, edit rng: random.Rng) -> Move {
 }
 
 // Takes a random step. One that's refused leaves the model as it was.
-fn Model.step(edit self, edit rng: random.Rng) -> Move {
+pub fn Model.step(edit self, edit rng: random.Rng) -> Move {
   move = match rng.below(18) {
     0..=3 => @move_clock(edit rng)
     4..=9 => @read(edit rng)
@@ -420,18 +417,46 @@ fn Model.step(edit self, edit rng: random.Rng) -> Move {
   move
 }
 
+// Takes up to 20 steps, and leaves out those that would be refused.
+pub fn Model.valid_script(edit self, edit rng: random.Rng) -> Text {
+  moves = List.filled_by(rng.below(21), _ => @step(edit rng))
+  moves.filter(move => not move.is_refused).map(move => move.lines).join("")
+}
+
+// Its lines end in LF or CR LF, and some have a comment.
+pub fn Model.dressed_script(edit self, edit rng: random.Rng) -> Text {
+  lines = @valid_script(edit rng).lines().map(line => {
+    "{line}{["", "", " ", " # iná"][rng.below(4)]}{["\n", "\r\n"][rng.below(2)]}"
+  })
+
+  lines.join("")
+}
+
+// Takes steps up to the first one that's refused.
+pub fn Model.spoiled_script(edit self, edit rng: random.Rng) -> Text {
+  var text = ""
+  loop {
+    move = @step(edit rng)
+    text += move.lines
+    if move.is_refused { return text }
+  }
+}
+
+// Returns what the runs should have printed since this was last called.
+pub fn Model.take_printed(edit self) -> Text { replace(edit @printed, "") }
+
 fn Model.sample_text(self, sample: Sample) -> Text {
   "{sample.sensor} {values[sample.value]} taken {@time(sample.taken)}"
 }
 
 // What `fresh readings` prints.
-fn Model.readings(self) -> Text {
+pub fn Model.readings(self) -> Text {
   in_order = @samples.sorted_by(sample => (sample.sensor[..], sample.taken))
   in_order.map(sample => "{@sample_text(sample)}\n").join("")
 }
 
 // What `fresh decisions` prints.
-fn Model.decisions(self) -> Text {
+pub fn Model.decisions(self) -> Text {
   var text = ""
   for job in @committed {
     set = job.set else panic("it has committed")
@@ -450,10 +475,10 @@ fn Model.decisions(self) -> Text {
 }
 
 // What `fresh switches` prints.
-fn Model.switches(self) -> Text { @changes.map(change => change.line).join("") }
+pub fn Model.switches(self) -> Text { @changes.map(change => change.line).join("") }
 
 // What `fresh status` prints.
-fn Model.status(self) -> Text {
+pub fn Model.status(self) -> Text {
   var text = "clock {@time(@now)}\nreadings {@samples.size}\ndecisions {@committed.size}\n"
   for job in @open {
     state = if job.set is some(set) { "working on {@ages(set)}" } else { "waiting" }
@@ -470,186 +495,7 @@ fn Model.status(self) -> Text {
   text
 }
 
-test "the engine agrees with the model after every step" (seed: u64) {
-  var rng = random.new(seed), engine = new_engine()
-  var model = Model { tick: ticks[rng.below(ticks.size)] }
-  for _ in 0..150 {
-    (move, seen) = (model.step(edit rng), engine.events.size)
-    if move.is_refused {
-      expect script.each_step(move.lines, step => engine.apply(step)) fails script.Mistake { .. }
-    } else {
-      script.each_step(move.lines, step => engine.apply(step))
-    }
-
-    printed = engine.events[seen..].filter_map(report.event_line).join("")
-    expect printed == replace(edit model.printed, "")
-    expect report.status_lines(engine).join("") == model.status()
-    expect engine.store.readings.all().map(report.reading_line).join("") == model.readings()
-    expect engine.store.decisions.values().map(report.decision_text).join("") == model.decisions()
-    expect engine.store.switches.all.map(report.switch_line).join("") == model.switches()
-  }
-}
-
-// Takes up to 20 steps, and leaves out those that would be refused.
-fn Model.valid_script(edit self, edit rng: random.Rng) -> Text {
-  moves = List.filled_by(rng.below(21), _ => @step(edit rng))
-  moves.filter(move => not move.is_refused).map(move => move.lines).join("")
-}
-
-// Takes steps up to the first one that's refused.
-fn Model.spoiled_script(edit self, edit rng: random.Rng) -> Text {
-  var text = ""
-  loop {
-    move = @step(edit rng)
-    text += move.lines
-    if move.is_refused { return text }
-  }
-}
-
-fn Model.contents(self) -> List<CommandResult> {
+// What each of those four commands gives.
+pub fn Model.contents(self) -> List<CommandResult> {
   [@status(), @readings(), @decisions(), @switches()].map(stdout => CommandResult { stdout })
-}
-
-fn run_valid_script(edit model: Model, edit rng: random.Rng, folder: Str = "home") {
-  printed = run_script(model.valid_script(edit rng), folder)
-  expect printed == replace(edit model.printed, "")
-}
-
-test "each run leaves in the files what the model has, and one with a mistake leaves nothing" (
-  seed: u64,
-) with scenarios {
-  var rng = random.new(seed)
-  var model = Model { tick: ticks[rng.below(ticks.size)] }
-  with_tool(() => {
-    for _ in 0..8 {
-      run_valid_script(edit model, edit rng)
-      if rng.below(3) == 0 {
-        var discarded = copy model
-        refused = run_command("run home", input: discarded.spoiled_script(edit rng))
-        expect refused.exit_code == 1 and refused.stdout == ""
-      }
-
-      if rng.below(3) == 0 { power_loss() }
-      expect saved_contents() == model.contents()
-    }
-  })
-}
-
-test "a script gives the same answers in one run as with a run for each step" (seed: u64)
-    with scenarios {
-  var rng = random.new(seed)
-  var model = Model { tick: ticks[rng.below(ticks.size)] }
-  steps = List.filled_by(60, _ => model.step(edit rng)).filter(move => not move.is_refused)
-  scripts = steps.map(move => move.lines)
-  with_tool(() => {
-    runs: List<Text> = if each(true, false) { scripts } else { [scripts.join("")] }
-    expect runs.map(input => run_command("run home", input: input).stdout).join("") == model.printed
-    expect saved_contents() == model.contents()
-  })
-}
-
-// Its lines end in LF or CR LF, and some have a comment.
-fn Model.dressed_script(edit self, edit rng: random.Rng) -> Text {
-  lines = @valid_script(edit rng).lines().map(line => {
-    "{line}{["", "", " ", " # iná"][rng.below(4)]}{["\n", "\r\n"][rng.below(2)]}"
-  })
-
-  lines.join("")
-}
-
-test "a script that's cut off anywhere in a line changes nothing, and can then be sent whole" (
-  seed: u64,
-) with scenarios {
-  var rng = random.new(seed), model = Model { tick: 1s }
-  with_tool(() => {
-    run_valid_script(edit model, edit rng)
-    before = own_files.map(name => read_file_bytes("home/{name}"))
-    whole = model.dressed_script(edit rng)
-    lines = whole.bytes.split('\n').list()
-    cut_line = rng.below(lines.size)
-    start = lines[..cut_line].sum(line => line.size + 1)
-    refusal = cut_off_at(cut_line + 1)
-    for size in 1..=lines[cut_line].size {
-      part = whole.bytes[..start + size]
-      write_file("part", part)
-      expect run_command(["run home part", "run home"][rng.below(2)], input: part) == refusal
-      expect own_files.map(name => read_file_bytes("home/{name}")) == before
-    }
-
-    expect run_command("run home", input: whole) == CommandResult { stdout: model.printed }
-    expect saved_contents() == model.contents()
-  })
-}
-
-const own_files: List<Text> = ["manifest", "decisions", "readings-0", "readings-1"]
-
-// A name that's like one of the store's own.
-fn similar_name(edit rng: random.Rng) -> Text {
-  stem = ["manifest", "decisions", "readings", "switches"][rng.below(4)]
-  number = ["", "{rng.below(6)}", "0{rng.below(6)}", "{rng.below(100_000_000)}"][rng.below(4)]
-  "{stem}{["-", "-", "."][rng.below(3)]}{number}{["", "", ".txt"][rng.below(3)]}"
-}
-
-test "runs leave alone every file in the folder but the store's own four" (seed: u64)
-    with scenarios {
-  var rng = random.new(seed), model = Model { tick: 1s }, others = Set<Text>()
-  with_tool(() => {
-    for _ in 0..8 {
-      run_valid_script(edit model, edit rng)
-      for name in others { expect read_file("home/{name}") == "my {name}" }
-
-      for name in List.filled_by(8, _ => similar_name(edit rng)) {
-        if own_files.has(name) { continue }
-        write_file("home/{name}", "my {name}")
-        others.add(name)
-      }
-    }
-
-    expect saved_contents() == model.contents()
-  })
-}
-
-test "whatever fails, any script is all or nothing, and the next one carries on from there" (
-  seed: u64,
-) with scenarios {
-  var rng = random.new(seed), model = Model { tick: 1s }
-  with_tool(() => {
-    for _ in 0..2 { run_valid_script(edit model, edit rng) }
-
-    var after = copy model
-    input = after.valid_script(edit rng)
-    result = simulate(() => run_command("run home", input: input))
-    expect replace(edit after.printed, "").starts_with(result.stdout)
-
-    // What a command has shown once has to outlast a power cut too.
-    if rng.below(2) == 0 { power_loss() }
-    seen = saved_contents()
-    was_told = result.exit_code == 0 or result.stdout != ""
-    if was_told or seen != model.contents() { model = after }
-    expect seen == model.contents()
-    power_loss()
-    expect saved_contents() == seen
-
-    run_valid_script(edit model, edit rng)
-    expect saved_contents() == model.contents()
-  })
-}
-
-test "among copies that are made of hard links, a run changes only its own" (seed: u64)
-    with scenarios {
-  var rng = random.new(seed)
-  var models: List<Model> = [Model { tick: 1s }]
-  with_tool(() => {
-    for _ in 0..10 {
-      index = rng.below(models.size)
-      run_valid_script(edit models[index], edit rng, "store{index}")
-      if rng.below(3) == 0 {
-        link_copy("./store{index}", "./store{models.size}")
-        models.push(models[index])
-      }
-
-      if rng.below(3) == 0 { power_loss() }
-      for at, model in models { expect saved_contents("store{at}") == model.contents() }
-    }
-  })
 }

@@ -1,8 +1,10 @@
 // Kills the real main, cuts its power, fails its disk, and runs it beside another copy.
+import random
 import server/scenarios {
   check_all_or_nothing, check_concurrent, power_loss, read_file_bytes, run_command,
 }
-import ./tool { with_tool }
+import ../model { Model }
+import ./tool { run_valid_script, saved_contents, with_tool }
 
 const earlier = """
   at 2027-01-07T18:00:00Z
@@ -96,6 +98,32 @@ test "whatever fails, a new store keeps a decision that was printed, and stays u
     power_loss()
     expect run_command("decisions home").stdout.starts_with("first: run")
     expect run_command("readings home").stdout.lines().size == 2
+  })
+}
+
+test "whatever fails, any script is all or nothing, and the next one carries on from there" (
+  seed: u64,
+) with scenarios {
+  var rng = random.new(seed), model = Model()
+  with_tool(() => {
+    for _ in 0..2 { run_valid_script(edit model, edit rng) }
+
+    var after = copy model
+    input = after.valid_script(edit rng)
+    result = simulate(() => run_command("run home", input: input))
+    expect after.take_printed().starts_with(result.stdout)
+
+    // What a command has shown once has to outlast a power cut too.
+    if rng.below(2) == 0 { power_loss() }
+    seen = saved_contents()
+    was_told = result.exit_code == 0 or result.stdout != ""
+    if was_told or seen != model.contents() { model = after }
+    expect seen == model.contents()
+    power_loss()
+    expect saved_contents() == seen
+
+    run_valid_script(edit model, edit rng)
+    expect saved_contents() == model.contents()
   })
 }
 

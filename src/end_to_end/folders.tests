@@ -1,11 +1,13 @@
 // Does to a store's folder what its owner might, such as moving it, at each point in a command.
 import file_details
 import io
+import random
 import sim
 import server/scenarios {
-  CommandResult, check_all_or_nothing, check_concurrent, main_host, run_command,
+  CommandResult, check_all_or_nothing, check_concurrent, main_host, power_loss, run_command,
 }
-import ./tool { block, run_script, saved_contents, with_tool }
+import ../model { Model }
+import ./tool { block, run_script, run_valid_script, saved_contents, with_tool }
 
 // Stores a reading and commits a decision on it.
 fn work(name: Str) -> Text {
@@ -125,7 +127,7 @@ test "whenever its folder is swapped, a command that reads shows one store or th
 }
 
 // As `cp -al` and then `sync` do.
-pub fn link_copy(from: Path, to: Path) {
+fn link_copy(from: Path, to: Path) {
   main_host().run_function(() => {
     io.make_folders(to)
     for name in io.list_names(from) { file_details.make_hard_link("{from}/{name}", "{to}/{name}") }
@@ -168,6 +170,25 @@ test "whenever a copy is made of hard links, each store goes on with only its ow
 
     for folder in [first, second] {
       expect saved_contents(folder) == saved_contents("{folder}_twin")
+    }
+  })
+}
+
+test "among copies that are made of hard links, a run changes only its own" (seed: u64)
+    with scenarios {
+  var rng = random.new(seed)
+  var models: List<Model> = [Model()]
+  with_tool(() => {
+    for _ in 0..10 {
+      index = rng.below(models.size)
+      run_valid_script(edit models[index], edit rng, "store{index}")
+      if rng.below(3) == 0 {
+        link_copy("./store{index}", "./store{models.size}")
+        models.push(models[index])
+      }
+
+      if rng.below(3) == 0 { power_loss() }
+      for at, model in models { expect saved_contents("store{at}") == model.contents() }
     }
   })
 }

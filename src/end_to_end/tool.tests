@@ -1,9 +1,13 @@
 // What the tests in this folder share. They run the real main on a simulated machine.
+import random
 import server/scenarios { CommandResult, run_command }
 import ../main
+import ../model { Model }
 import ../samples { cut_off }
 
 pub const evening: [u8] = embed "../../examples/evening.txt"
+
+pub const own_files: List<Text> = ["manifest", "decisions", "readings-0", "readings-1"]
 
 pub fn with_tool(files: [(Str, [u8])] = [], scene: fn()) {
   scenarios.run(main.main, autostart: false, files: files, scene)
@@ -14,6 +18,12 @@ pub fn run_script(script: Str, folder: Str = "home") -> Text {
   result = run_command("run {folder}", input: script)
   expect result.exit_code == 0 and result.stderr == ""
   result.stdout
+}
+
+// Runs a script that the model makes up, which has to print what the model expects.
+pub fn run_valid_script(edit model: Model, edit rng: random.Rng, folder: Str = "home") {
+  printed = run_script(model.valid_script(edit rng), folder)
+  expect printed == model.take_printed()
 }
 
 // What each of the commands that only read says of a store.
