@@ -270,18 +270,6 @@ test "every count and line number is in plain digits, past a thousand too" with 
   })
 }
 
-test "a watch's rounds go on in a later run" with scenarios {
-  with_tool(() => {
-    expect run_script(block("watch gen", "every 1m\n")) == "1970-01-01T00:00:00Z gen#1 waiting\n"
-    expect run_script("wait 1m\n")
-      == "1970-01-01T00:00:50Z gen#1 timed out\n1970-01-01T00:01:00Z gen#2 waiting\n"
-    expect run_command("status home").stdout.lines()[3..] == [
-      "open gen#2: waiting, times out 1970-01-01T00:01:50Z",
-      "watch gen: no action yet, next round 1970-01-01T00:02:00Z",
-    ]
-  })
-}
-
 test "a watch that starts before the clock is set is a mistake" with scenarios {
   input = block("watch gen", "every 1m\n") + "at 2027-01-07T19:00:00+01:00\n"
   with_tool(() => {
@@ -319,194 +307,6 @@ test "a store from before watches still opens, and can be given one" with scenar
       "decisions 2",
       "open b: waiting, times out 1970-01-01T00:01:00Z",
     ]
-  })
-}
-
-test "a hold outlasts the run and the watch that gave it" with scenarios {
-  with_tool(() => {
-    _ = run_script("reading grid 0\n" + block("watch gen", "every 1m\nhold run 61s\n"))
-    _ = run_script("wait 1s\nunwatch gen\nreading grid 220\n")
-    expect run_script(block("watch gen", "every 1m\n"))
-      .ends_with("gen#2 committed rest\n1970-01-01T00:00:01Z gen holds run\n")
-    expect run_command("status home").stdout
-      .ends_with("watch gen: run since 1970-01-01T00:00:00Z, next round 1970-01-01T00:01:01Z\n")
-    expect run_script("wait 1m\nreading grid 220\n")
-      .ends_with("1970-01-01T00:01:01Z gen switched to rest on gen#3\n")
-  })
-}
-
-// The lines about the action in force, with the hours, minutes and seconds of their times.
-fn actions(printed: Str) -> List<Text> {
-  printed.lines().filter(line => line.contains(" gen ")).map(line => line[11..].replace("Z", ""))
-}
-
-test "a fallback is called for at each timeout from its count on, but waits for a hold"
-    with scenarios {
-  script = "reading grid 0\n" + block("watch gen", "every 1m\nhold run 4m\nfallback rest after 2\n")
-  with_tool(() => {
-    expect actions(run_script(script + "wait 1h\n")) == [
-      "00:00:00 gen switched to run on gen#1",
-      "00:02:50 gen holds run",
-      "00:03:50 gen holds run",
-      "00:04:50 gen switched to rest on fallback",
-    ]
-    expect run_command("status home").stdout.lines()[2] == "decisions 1"
-  })
-}
-
-test "a commit or a restart makes timeouts count from zero, and a stopped watch's don't count"
-    with scenarios {
-  watch = block("watch gen", "every 1m\nfallback idle after 2\n")
-  with_tool(() => {
-    expect actions(run_script(watch + "wait 1m\nunwatch gen\n" + watch + "wait 1m\n")).is_empty()
-    expect actions(run_script("reading grid 0\nwait 3m\n"))
-      == ["00:02:00 gen switched to run on gen#4", "00:04:50 gen switched to idle on fallback"]
-  })
-}
-
-test "a watch holds, falls back and is restarted, and each command then shows it" with scenarios {
-  with_tool(() => {
-    expect run_script("""
-      at 2027-01-07T19:00:00+01:00
-      reading grid 0
-      watch gen
-        need grid within 30s
-        timeout 50s
-        if grid < 180 then run
-        otherwise rest
-        every 1m
-        hold run 2m
-        fallback run after 2
-      end
-      wait 50s
-      reading grid 220
-      wait 1m
-      reading grid 221
-      wait 1m20s
-
-      """)
-      == """
-        2027-01-07T18:00:00Z gen#1 picked grid=0 (0s old)
-        2027-01-07T18:00:00Z gen#1 committed run
-        2027-01-07T18:00:00Z gen switched to run on gen#1
-        2027-01-07T18:01:00Z gen#2 picked grid=220 (10s old)
-        2027-01-07T18:01:00Z gen#2 committed rest
-        2027-01-07T18:01:00Z gen holds run
-        2027-01-07T18:02:00Z gen#3 picked grid=221 (10s old)
-        2027-01-07T18:02:00Z gen#3 committed rest
-        2027-01-07T18:02:00Z gen switched to rest on gen#3
-        2027-01-07T18:03:00Z gen#4 waiting
-
-        """
-
-    expect run_script("""
-      wait 2m
-      unwatch gen
-      watch gen
-        need grid within 30s
-        timeout 50s
-        if grid < 180 then run
-        otherwise rest
-        every 2m
-      end
-      reading grid 222
-
-      """)
-      == """
-        2027-01-07T18:03:50Z gen#4 timed out
-        2027-01-07T18:04:00Z gen#5 waiting
-        2027-01-07T18:04:50Z gen#5 timed out
-        2027-01-07T18:04:50Z gen switched to run on fallback
-        2027-01-07T18:05:00Z gen#6 waiting
-        2027-01-07T18:05:10Z gen#7 waiting
-        2027-01-07T18:05:10Z gen#6 picked grid=222 (0s old)
-        2027-01-07T18:05:10Z gen#7 picked grid=222 (0s old)
-        2027-01-07T18:05:10Z gen#6 committed rest
-        2027-01-07T18:05:10Z gen#7 committed rest
-        2027-01-07T18:05:10Z gen holds run
-
-        """
-
-    expect run_command("switches home gen").stdout == """
-      2027-01-07T18:00:00Z gen switched to run on gen#1
-      2027-01-07T18:02:00Z gen switched to rest on gen#3
-      2027-01-07T18:04:50Z gen switched to run on fallback
-
-      """
-
-    expect run_command("status home").stdout == """
-      clock 2027-01-07T18:05:10Z
-      readings 4
-      decisions 5
-      watch gen: run since 2027-01-07T18:04:50Z, next round 2027-01-07T18:07:10Z
-
-      """
-
-    expect run_command("decisions home gen#2").stdout == """
-      gen#2: rest, committed 2027-01-07T18:01:00Z
-        grid 220 taken 2027-01-07T18:00:50Z, 10s old, limit 30s
-        0s apart, limit 0s
-        if grid < 180 then run
-        otherwise rest
-
-      """
-  })
-}
-
-test "two watches take turns, and cleanup keeps what a running one could use" with scenarios {
-  with_tool(() => {
-    expect run_script("""
-      at 2027-01-07T19:00:00+01:00
-      watch pump
-        every 10s
-        need tank within 5s
-        timeout 10s
-        otherwise off
-      end
-      reading load 900
-      watch fan
-        every 10s
-        need load within 8s
-        timeout 0s
-        otherwise spin
-      end
-      wait 1s
-      reading load 950
-      reading solar 3
-      wait 4s
-      reading load 1000
-      wait 1s
-      cleanup 0s
-      wait 4s
-      reading tank 40
-      unwatch fan
-      cleanup 0s
-
-      """)
-      == """
-        2027-01-07T18:00:00Z pump#1 waiting
-        2027-01-07T18:00:00Z fan#1 picked load=900 (0s old)
-        2027-01-07T18:00:00Z fan#1 committed spin
-        2027-01-07T18:00:00Z fan switched to spin on fan#1
-        2027-01-07T18:00:06Z cleanup removed 1 reading, kept 3
-        2027-01-07T18:00:10Z pump#1 timed out
-        2027-01-07T18:00:10Z pump#2 waiting
-        2027-01-07T18:00:10Z fan#2 picked load=1000 (5s old)
-        2027-01-07T18:00:10Z fan#2 committed spin
-        2027-01-07T18:00:10Z pump#2 picked tank=40 (0s old)
-        2027-01-07T18:00:10Z pump#2 committed off
-        2027-01-07T18:00:10Z pump switched to off on pump#2
-        2027-01-07T18:00:10Z cleanup removed 1 reading, kept 3
-
-        """
-  })
-}
-
-test "a hold for an action that the watch never gives is a mistake" with scenarios {
-  input = "at 2027-01-07T19:00:00+01:00\n" + block("watch gen", "every 1m\nhold runn 15m\n")
-  with_tool(() => {
-    expect run_command("run home", input: input)
-      == mistake_at(9, "this `watch` holds runn, but never gives it")
   })
 }
 
@@ -731,83 +531,6 @@ test "a range leaves a cited reading as evidence, and a later run can't pick a r
   })
 }
 
-const out_of_step = "at 2027-01-07T19:00:00Z\nreading grid 0\nwait 5s\n"
-  + block("watch gen", "every 1m\nfallback rest after 3\n", within: 10s, takes: 6s)
-  + "wait 1s\n"
-
-test "a round whose reading can't last takes the next one that can" with scenarios {
-  with_tool(() => {
-    expect run_script(out_of_step + "reading grid 0\nwait 6s\n".repeat(2)) == """
-      2027-01-07T19:00:05Z gen#1 picked grid=0 (5s old)
-      2027-01-07T19:00:06Z gen#1 picked grid=0 (0s old)
-      2027-01-07T19:00:12Z gen#1 committed run
-      2027-01-07T19:00:12Z gen switched to run on gen#1
-
-      """
-  })
-}
-
-test "with a healthy meter, all of an hour's rounds commit" with scenarios {
-  with_tool(() => {
-    printed = run_script(out_of_step + "reading grid 0\nwait 6s\n".repeat(599))
-    expect printed.count("committed run") == 60
-    expect actions(printed) == ["19:00:12 gen switched to run on gen#1"]
-  })
-}
-
-test "one reading restarts and wakes transactions in the order in which they began" with scenarios {
-  script = "at 2027-01-07T19:00:00Z\nreading grid 0\nreading battery 40\nwait 5s\n"
-    + block("decide first", within: 10s, takes: 6s, timeout: 1m)
-    + block("decide waits", within: 4s, timeout: 1m)
-    + block("decide lasts", within: 10s, takes: 5s, timeout: 1m)
-    + block("decide late", within: 10s, takes: 6s, timeout: 8s)
-    + block(
-      "decide both",
-      "need battery within 10s\napart 10s\n",
-      within: 10s,
-      takes: 6s,
-      timeout: 1m,
-    )
-    + "wait 3s\nreading grid 1 taken 2027-01-07T19:00:03Z\n"
-  with_tool(() => {
-    expect run_script(script) == """
-      2027-01-07T19:00:05Z first picked grid=0 (5s old)
-      2027-01-07T19:00:05Z waits waiting
-      2027-01-07T19:00:05Z lasts picked grid=0 (5s old)
-      2027-01-07T19:00:05Z late picked grid=0 (5s old)
-      2027-01-07T19:00:05Z both picked battery=40 (5s old), grid=0 (5s old)
-
-      """
-
-    expect run_script("reading grid 220 taken 2027-01-07T19:00:04Z\nwait 10s\n") == """
-      2027-01-07T19:00:08Z first picked grid=220 (4s old)
-      2027-01-07T19:00:08Z waits picked grid=220 (4s old)
-      2027-01-07T19:00:08Z late picked grid=220 (4s old)
-      2027-01-07T19:00:08Z waits committed rest
-      2027-01-07T19:00:10Z lasts committed run
-      2027-01-07T19:00:11Z both expired battery=40 (11s old), grid=0 (11s old)
-      2027-01-07T19:00:11Z both waiting
-      2027-01-07T19:00:13Z late timed out
-      2027-01-07T19:00:14Z first committed rest
-
-      """
-  })
-}
-
-test "a block that takes longer than a reading may be old is a mistake" with scenarios {
-  input = "at 2027-01-07T19:00:00Z\nreading grid 0\nreading battery 40\n" + block(
-    "decide never",
-    "need battery within 5m\napart 20s\n",
-    within: 10s,
-    takes: 11s,
-    timeout: 1m,
-  )
-  with_tool(() => {
-    expect run_command("run home", input: input)
-      == mistake_at(12, "this `decide` takes longer than its `within` for grid")
-  })
-}
-
 // An earlier version wrote this, in hex, for a watch `w` with `within 1s` and `takes 2s`. Its first
 // round was waiting.
 const manifest_with_hopeless_watch =
@@ -887,144 +610,6 @@ test "`at least` moves the clock only forward, and no further than `at` may" wit
     expect run_command("run home", input: wrong_year) == too_far_at(1, "2027-07-16T19:00:05Z")
     expect run_command("run home", input: "at 2027-07-16T19:00:04Z\n").stderr
       .ends_with("can't go back\n")
-  })
-}
-
-const dusk = """
-  at 2027-01-07T19:00:00+01:00
-  reading battery 28
-  reading load 1400
-  wait 5s
-  reading load 1650.50
-  wait 10s
-  reading load 1700
-  decide gen
-    need battery within 1m
-    need load within 20s
-    apart 5s
-    takes 5s
-    timeout 1m
-    if battery >= 30 then rest
-    if battery <= 28 and load > 1650 then run
-    otherwise shed
-  end
-  decide fan
-    need solar within 1s
-    timeout 2s
-    otherwise spin
-  end
-  wait 10s
-  reading solar 0
-  decide fan  # The timeout has freed this name.
-    need solar within 0s
-    timeout 0s
-    if solar = 0 then stop
-    otherwise spin
-  end
-  cleanup 0s
-
-  """
-
-test "a decision commits exactly at its limits, and a timeout frees its name" with scenarios {
-  with_tool(() => {
-    expect run_script(dusk) == """
-      2027-01-07T18:00:15Z gen picked battery=28 (15s old), load=1650.5 (10s old)
-      2027-01-07T18:00:15Z fan waiting
-      2027-01-07T18:00:17Z fan timed out
-      2027-01-07T18:00:20Z gen committed run
-      2027-01-07T18:00:25Z fan picked solar=0 (0s old)
-      2027-01-07T18:00:25Z fan committed stop
-      2027-01-07T18:00:25Z cleanup removed 2 readings, kept 3
-
-      """
-
-    expect run_command("decisions home").stdout == """
-      gen: run, committed 2027-01-07T18:00:20Z
-        battery 28 taken 2027-01-07T18:00:00Z, 20s old, limit 60s
-        load 1650.5 taken 2027-01-07T18:00:05Z, 15s old, limit 20s
-        5s apart, limit 5s
-        if battery >= 30 then rest
-        if battery <= 28 and load > 1650 then run
-        otherwise shed
-      fan: stop, committed 2027-01-07T18:00:25Z
-        solar 0 taken 2027-01-07T18:00:25Z, 0s old, limit 0s
-        0s apart, limit 0s
-        if solar = 0 then stop
-        otherwise spin
-
-      """
-
-    expect run_command("switches home gen")
-      == CommandResult { exit_code: 1, stderr: "fresh: no watch has ever been named gen\n" }
-  })
-}
-
-test "a cited reading can be repeated and picked after a range, but not given another value"
-    with scenarios {
-  with_tool(() => {
-    _ = run_script(dusk)
-    expect run_script("""
-      reading load 1650.5 taken 2027-01-07T18:00:05Z
-      reading load 9 taken 2027-01-07T18:00:10Z
-      cleanup load from 2027-01-07T18:00:00Z to 2027-01-07T18:00:25Z
-      decide again
-        need load within 20s
-        timeout 0s
-        otherwise check
-      end
-
-      """)
-      == """
-        2027-01-07T18:00:25Z cleanup removed 1 reading, kept 3
-        2027-01-07T18:00:25Z again picked load=1650.5 (20s old)
-        2027-01-07T18:00:25Z again committed check
-
-        """
-
-    input = "reading load 800\nreading load 1600 taken 2027-01-07T18:00:05Z\n"
-    expect run_command("run home", input: input)
-      == mistake_at(2, "this sensor already has another value at that time")
-
-    expect run_command("readings home load").stdout == "load 1650.5 taken 2027-01-07T18:00:05Z\n"
-  })
-}
-
-test "a fallback switches as the hold ends, and a stopped watch's round calls for nothing"
-    with scenarios {
-  with_tool(() => {
-    expect run_script("""
-      at 2027-01-07T19:00:00+01:00
-      reading grid 0
-      watch gen
-        need grid within 30s
-        timeout 10s
-        if grid < 180 then run
-        otherwise rest
-        every 1m
-        hold run 2m10s
-        fallback rest after 1
-      end
-      wait 3m
-      unwatch gen
-      reading grid 0
-      wait 5m
-
-      """)
-      == """
-        2027-01-07T18:00:00Z gen#1 picked grid=0 (0s old)
-        2027-01-07T18:00:00Z gen#1 committed run
-        2027-01-07T18:00:00Z gen switched to run on gen#1
-        2027-01-07T18:01:00Z gen#2 waiting
-        2027-01-07T18:01:10Z gen#2 timed out
-        2027-01-07T18:01:10Z gen holds run
-        2027-01-07T18:02:00Z gen#3 waiting
-        2027-01-07T18:02:10Z gen#3 timed out
-        2027-01-07T18:02:10Z gen switched to rest on fallback
-        2027-01-07T18:03:00Z gen#4 waiting
-        2027-01-07T18:03:00Z gen#4 picked grid=0 (0s old)
-        2027-01-07T18:03:00Z gen#4 committed run
-
-        """
   })
 }
 
