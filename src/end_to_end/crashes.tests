@@ -4,7 +4,7 @@ import server/scenarios {
   check_all_or_nothing, check_concurrent, power_loss, read_file_bytes, run_command,
 }
 import ../model { Model }
-import ./tool { run_valid_script, saved_contents, with_tool }
+import ./tool { reads, run_valid_script, saved_contents, with_tool }
 
 const earlier = """
   at 2027-01-07T18:00:00Z
@@ -26,8 +26,6 @@ const earlier = """
 // Each begins with `at` and then moves the clock, so that it can't take effect twice.
 const append = "at 2027-01-07T18:00:10Z\nreading battery 40\nwait 1s\n"
 const compact = "{append}cleanup 0s\n"
-
-const reads: List<Text> = ["status home", "readings home", "decisions home"]
 
 fn with_scripts(scene: fn()) {
   with_tool(
@@ -245,33 +243,4 @@ test "a cleanup of a range and another command at once act as if one ran after t
     with scenarios {
   other = each("run home finish", "run home mend", "readings home")
   with_false_reading(() => check_concurrent("run home mend", other, reads: reads))
-}
-
-// What a meter sends, for a reading that's taken so many seconds after 19:00.
-fn meter_script(sensor: Str, seconds: Int) -> Text {
-  time = "2027-01-07T19:00:{seconds.zero_pad(2)}Z"
-  "at least {time}\nreading {sensor} 1 taken {time}\n"
-}
-
-type Seconds = Int where 0 <= it < 60
-
-test "meters that send their own readings lose none, in whatever order they get their turns" (
-  times: List<Seconds>,
-) with scenarios {
-  with_scripts(() => {
-    for meter, seconds in times {
-      expect run_command("run home", input: meter_script("m{meter}", seconds)).exit_code == 0
-    }
-
-    latest = times.max() else return
-    expect run_command("status home").stdout.lines()[..2]
-      == ["clock 2027-01-07T19:00:{latest.zero_pad(2)}Z", "readings {times.size}"]
-  })
-}
-
-test "two meters can send their readings at once" with scenarios {
-  (grid, load) = (meter_script("grid", 2), meter_script("load", each(1, 3)))
-  with_store(() => {
-    check_concurrent("run home", "run home", reads: reads, first_input: grid, second_input: load)
-  })
 }

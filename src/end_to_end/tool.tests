@@ -7,7 +7,23 @@ import ../samples { cut_off }
 
 pub const evening: [u8] = embed "../../examples/evening.txt"
 
+pub const evening_output = """
+  2027-01-07T18:00:25Z outage picked battery=28 (25s old), load=1650 (10s old), grid=0 (25s old)
+  2027-01-07T18:00:27Z outage committed run-generator
+  2027-01-07T18:01:00Z recheck waiting
+  2027-01-07T18:01:10Z recheck picked battery=29 (10s old), grid=0 (9s old)
+  2027-01-07T18:01:12Z recheck expired grid=0 (11s old)
+  2027-01-07T18:01:12Z recheck waiting
+  2027-01-07T18:01:15Z recheck picked battery=29 (15s old), grid=221.5 (0s old)
+  2027-01-07T18:01:17Z recheck committed stop-generator
+  2027-01-07T19:01:15Z cleanup removed 4 readings, kept 5
+
+  """
+
 pub const own_files: List<Text> = ["manifest", "decisions", "readings-0", "readings-1"]
+
+// The commands by which a test of crashes or of runs at once compares two stores.
+pub const reads: List<Text> = ["status home", "readings home", "decisions home"]
 
 pub fn with_tool(files: [(Str, [u8])] = [], scene: fn()) {
   scenarios.run(main.main, autostart: false, files: files, scene)
