@@ -11,6 +11,12 @@ fn decide(name: Str, takes: Span = 0s, timeout: Span = 30s) -> Step {
   :decide(Plan { question: question(name), takes, timeout })
 }
 
+fn watch(name: Str, period: Duration = 30s, takes: Span = 0s, timeout: Span = 30s) -> Step {
+  :watch(Watch { plan: Plan { question: question(name), takes, timeout }, period })
+}
+
+fn remove(sensor: Str, from: Int, to: Int) -> Step { :cleanup_range(range(sensor, from, to)) }
+
 fn after(steps: [Step]) -> Engine {
   var engine = new_engine()
   for step in steps { engine.apply(step) }
@@ -38,6 +44,8 @@ fn story(steps: [Step]) -> List<Text> {
 
 fn seconds(readings: [Reading]) -> List<Int> { readings.map(one => one.taken.seconds()) }
 
+// Transactions, from their first pick to their end.
+
 test "a transaction waits until a new reading completes a set" {
   expect story([
     sample("battery"),
@@ -64,25 +72,23 @@ test "a set that expires during the work is replaced, and the work is done again
     == ["8: a picks [0, 0]", "11: a loses [0]", "11: a waits", "38: a times out"]
 }
 
+test "a transaction that an earlier version left on a set that can't last carries on" {
+  earlier = after([sample("battery"), sample("load"), :wait(8s), sample("battery"), sample("load")])
+  attempt = Attempt { evidence: [reading("battery", 0), reading("load", 0)], ends: second(11) }
+  stuck = Transaction { question: question("a"), takes: 3s, deadline: second(30), attempt }
+  var engine = Engine.resume(earlier.store, [stuck], Watches {}) else panic("only age spoils it")
+
+  // It starts again at the next reading that it could use, or else when its work ends.
+  (sensor, committed) = each(("load", 12), ("grid", 14))
+  for step in [Step.wait(1s), sample(sensor), :wait(1m)] { engine.apply(step) }
+  expect engine.store.decisions.get("a")?.committed == second(committed)
+}
+
 test "a transaction may commit at its deadline, but not after it" {
   steps: List<Step> = [decide("a", takes: 3s, timeout: 5s), decide("b", takes: 4s, timeout: 5s)]
   expect story(steps + [:wait(2s), sample("battery"), sample("load"), :wait(1m)]).last_items(2)
     == ["5: a commits [2, 2]", "5: b times out"]
   expect story([decide("a", timeout: 0s)]) == ["0: a waits", "0: a times out"]
-}
-
-test "cleanup keeps what an open transaction could still use" {
-  steps: List<Step> = [sample("battery"), sample("grid"), decide("a"), :wait(4s), :cleanup(0s)]
-  expect story(steps + [sample("load")])
-    == ["0: a waits", "4: 1 removed, 1 kept", "4: a picks [0, 4]", "4: a commits [0, 4]"]
-}
-
-test "cleanup keeps the set that's being worked on, until it expires" {
-  steps: List<Step> = [sample("battery"), sample("load")]
-  expect story(steps + [decide("a", takes: 10s), :wait(9s), :cleanup(0s), :wait(1s)])
-    == ["0: a picks [0, 0]", "9: 0 removed, 2 kept", "10: a commits [0, 0]"]
-  expect story(steps + [decide("a", takes: 12s), :wait(11s), :cleanup(0s), :wait(1s)])
-    == ["0: a picks [0, 0]", "11: 1 removed, 1 kept", "12: a loses [0]", "12: a waits"]
 }
 
 test "a name is in use while it's open and once it has committed, but not after a timeout" {
@@ -96,6 +102,8 @@ test "a name is in use while it's open and once it has committed, but not after 
   expect after([decide("a"), :wait(30s), decide("a")]).open.size == 1
 }
 
+// The limits on the clock.
+
 test "the clock and deadlines stay within the year 9999" {
   expect after([:wait(24h * 365 * 9000)]) fails Refusal.time_out_of_range
   expect after([decide("a", timeout: 24h * 365 * 30_000)]) fails Refusal.time_out_of_range
@@ -106,9 +114,41 @@ test "the clock and deadlines stay within the year 9999" {
   expect after([:at(last), decide("a", timeout: 1us)]) fails Refusal.time_out_of_range
 }
 
-fn watch(name: Str, period: Duration = 30s, takes: Span = 0s, timeout: Span = 30s) -> Step {
-  :watch(Watch { plan: Plan { question: question(name), takes, timeout }, period })
+test "a next round stays within the year 9999" {
+  last = Moment.from_seconds(253_402_300_800) - 1us
+  expect after([:at(last - 30s), watch("a"), :wait(30s - 1us)]).store.now == last - 1us
+  expect after([:at(last - 30s), watch("a"), :wait(30s)]) fails Refusal.round_out_of_range(_)
+  expect after([:at(last - 30s), watch("a", 30s + 1us)]) fails Refusal.round_out_of_range(_)
+  expect after([:at(last - 90s), watch("a"), :wait(60s)]).watches.running[0].next_round == last
+  expect after([watch("a", 24h * 365 * 30_000)]) fails Refusal.round_out_of_range(_)
 }
+
+test "a step may begin 100000 rounds of each watch, and no more" {
+  steps = [watch("a", 1s, timeout: 0s), watch("b", 1s, timeout: 0s)]
+  expect after(steps + [:wait(100_001s - 1us)]).watches.rounds.values() == [100_001, 100_001]
+  expect after(steps + [:wait(100_001s)]) fails Refusal.too_many_rounds(_, _)
+  expect after(steps + [:at(second(100_001))]) fails Refusal.too_many_rounds(_, _)
+}
+
+test "`at` is limited from the first instant of 1971, and before a watch's rounds are counted" {
+  new_year = time.parse("1971-01-01T00:00:00Z") else panic("it's a time")
+  far = new_year + 24h * 90 + 1us
+  expect after([:at(new_year - 1us), :at(far)]).store.now == far
+  expect after([:at(new_year), :at(far - 1us)]).store.now == far - 1us
+  expect after([:at(new_year), :at(far)]) fails Refusal.jump_too_far(_, _)
+  expect after([:at(new_year), watch("w"), :at(far)]) fails Refusal.jump_too_far(_, _)
+}
+
+test "`at least` begins rounds and is limited as `at` is, and does nothing for any earlier time" {
+  steps = [watch("a", 1s, timeout: 0s)]
+  expect story(steps + [:at_least(second(3))]) == story(steps + [:at(second(3))])
+  expect after(steps + [:at_least(second(100_001))]) fails Refusal.too_many_rounds(_, _)
+
+  unmoved = after(steps + [:at_least(second(each(0, -1, -60_000_000_000)))])
+  expect unmoved.store.now == second(0) and unmoved.events == after(steps).events
+}
+
+// Watches.
 
 test "a round begins at once, and then after the timeouts and before the lines of its time" {
   expect story([watch("w"), decide("a"), :wait(30s), sample("battery"), sample("load")]) == [
@@ -134,20 +174,42 @@ test "a watch may share its name with a decide, but not with a running watch" {
   expect after([watch("a"), :wait(1h), watch("a")]) fails Refusal.already_watched(_)
 }
 
-test "a step may begin 100000 rounds of each watch, and no more" {
-  steps = [watch("a", 1s, timeout: 0s), watch("b", 1s, timeout: 0s)]
-  expect after(steps + [:wait(100_001s - 1us)]).watches.rounds.values() == [100_001, 100_001]
-  expect after(steps + [:wait(100_001s)]) fails Refusal.too_many_rounds(_, _)
-  expect after(steps + [:at(second(100_001))]) fails Refusal.too_many_rounds(_, _)
+test "only a running watch's own round calls for an action" {
+  ready: List<Step> = [sample("battery"), sample("load")]
+  stopped: List<Step> = [watch("w", takes: 1s), :unwatch("w")]
+  expect story(ready + stopped + [:wait(1s)]).last() == "1: w#1 commits [0, 0]"
+  expect story(ready + stopped + [watch("w", takes: 2s), decide("w"), :wait(2s)])[3..] == [
+    "0: w commits [0, 0]",
+    "1: w#1 commits [0, 0]",
+    "2: w#2 commits [0, 0]",
+    "2: w switches to run",
+  ]
 }
 
-test "a next round stays within the year 9999" {
-  last = Moment.from_seconds(253_402_300_800) - 1us
-  expect after([:at(last - 30s), watch("a"), :wait(30s - 1us)]).store.now == last - 1us
-  expect after([:at(last - 30s), watch("a"), :wait(30s)]) fails Refusal.round_out_of_range(_)
-  expect after([:at(last - 30s), watch("a", 30s + 1us)]) fails Refusal.round_out_of_range(_)
-  expect after([:at(last - 90s), watch("a"), :wait(60s)]).watches.running[0].next_round == last
-  expect after([watch("a", 24h * 365 * 30_000)]) fails Refusal.round_out_of_range(_)
+type Seconds = Int where 0 <= it <= 10
+
+test "while its sensors keep reporting, every round commits, whenever the watch was started" (
+  gap: Seconds,
+  offset: Seconds,
+  takes: Seconds,
+) {
+  // The timeout leaves just enough time to wait for the next readings, and then do the work.
+  interval = gap + 1
+  var engine = new_engine()
+  for now in 0..300 {
+    if now % interval == 0 {
+      for sensor in ["battery", "load"] { engine.apply(sample(sensor)) }
+    }
+
+    if now == offset {
+      engine.apply(watch("w", 30s, 1s * takes, 1s * (interval + takes)))
+    }
+
+    engine.apply(:wait(1s))
+  }
+
+  expect engine.store.decisions.size >= 9
+  expect not engine.events.any(event => event.happening is :timed_out(_))
 }
 
 test "a stopped watch's open round runs to its end, and no more begin" {
@@ -166,25 +228,27 @@ test "a restarted watch goes last, and its round numbers go on" {
     == ["0: a#2 waits", "30: b#2 waits", "30: c#2 waits", "30: a#3 waits"]
 }
 
+// Cleanups by age, and then of a range.
+
+test "cleanup keeps what an open transaction could still use" {
+  steps: List<Step> = [sample("battery"), sample("grid"), decide("a"), :wait(4s), :cleanup(0s)]
+  expect story(steps + [sample("load")])
+    == ["0: a waits", "4: 1 removed, 1 kept", "4: a picks [0, 4]", "4: a commits [0, 4]"]
+}
+
+test "cleanup keeps the set that's being worked on, until it expires" {
+  steps: List<Step> = [sample("battery"), sample("load")]
+  expect story(steps + [decide("a", takes: 10s), :wait(9s), :cleanup(0s), :wait(1s)])
+    == ["0: a picks [0, 0]", "9: 0 removed, 2 kept", "10: a commits [0, 0]"]
+  expect story(steps + [decide("a", takes: 12s), :wait(11s), :cleanup(0s), :wait(1s)])
+    == ["0: a picks [0, 0]", "11: 1 removed, 1 kept", "12: a loses [0]", "12: a waits"]
+}
+
 test "cleanup keeps what's fresh enough for a running watch, even between rounds" {
   steps: List<Step> = [watch("w", 1h, timeout: 0s), sample("battery"), sample("load"), :wait(10s)]
   expect story(steps + [:cleanup(0s), :wait(1us), :cleanup(0s), :unwatch("w"), :cleanup(0s)])[2..]
     == ["10: 0 removed, 2 kept", "10: 1 removed, 1 kept", "10: 1 removed, 0 kept"]
 }
-
-test "only a running watch's own round calls for an action" {
-  ready: List<Step> = [sample("battery"), sample("load")]
-  stopped: List<Step> = [watch("w", takes: 1s), :unwatch("w")]
-  expect story(ready + stopped + [:wait(1s)]).last() == "1: w#1 commits [0, 0]"
-  expect story(ready + stopped + [watch("w", takes: 2s), decide("w"), :wait(2s)])[3..] == [
-    "0: w commits [0, 0]",
-    "1: w#1 commits [0, 0]",
-    "2: w#2 commits [0, 0]",
-    "2: w switches to run",
-  ]
-}
-
-fn remove(sensor: Str, from: Int, to: Int) -> Step { :cleanup_range(range(sensor, from, to)) }
 
 const two_sets: List<Step> = [
   sample("battery"),
@@ -240,61 +304,7 @@ test "a round that's restarted by a range keeps its name, and still calls for it
     == ["2: w#1 picks [0, 1]", "4: w#1 commits [0, 1]", "4: w switches to run"]
 }
 
-type Seconds = Int where 0 <= it <= 10
-
-test "while its sensors keep reporting, every round commits, whenever the watch was started" (
-  gap: Seconds,
-  offset: Seconds,
-  takes: Seconds,
-) {
-  // The timeout leaves just enough time to wait for the next readings, and then do the work.
-  interval = gap + 1
-  var engine = new_engine()
-  for now in 0..300 {
-    if now % interval == 0 {
-      for sensor in ["battery", "load"] { engine.apply(sample(sensor)) }
-    }
-
-    if now == offset {
-      engine.apply(watch("w", 30s, 1s * takes, 1s * (interval + takes)))
-    }
-
-    engine.apply(:wait(1s))
-  }
-
-  expect engine.store.decisions.size >= 9
-  expect not engine.events.any(event => event.happening is :timed_out(_))
-}
-
-test "a transaction that an earlier version left on a set that can't last carries on" {
-  earlier = after([sample("battery"), sample("load"), :wait(8s), sample("battery"), sample("load")])
-  attempt = Attempt { evidence: [reading("battery", 0), reading("load", 0)], ends: second(11) }
-  stuck = Transaction { question: question("a"), takes: 3s, deadline: second(30), attempt }
-  var engine = Engine.resume(earlier.store, [stuck], Watches {}) else panic("only age spoils it")
-
-  // It starts again at the next reading that it could use, or else when its work ends.
-  (sensor, committed) = each(("load", 12), ("grid", 14))
-  for step in [Step.wait(1s), sample(sensor), :wait(1m)] { engine.apply(step) }
-  expect engine.store.decisions.get("a")?.committed == second(committed)
-}
-
-test "`at` is limited from the first instant of 1971, and before a watch's rounds are counted" {
-  new_year = time.parse("1971-01-01T00:00:00Z") else panic("it's a time")
-  far = new_year + 24h * 90 + 1us
-  expect after([:at(new_year - 1us), :at(far)]).store.now == far
-  expect after([:at(new_year), :at(far - 1us)]).store.now == far - 1us
-  expect after([:at(new_year), :at(far)]) fails Refusal.jump_too_far(_, _)
-  expect after([:at(new_year), watch("w"), :at(far)]) fails Refusal.jump_too_far(_, _)
-}
-
-test "`at least` begins rounds and is limited as `at` is, and does nothing for any earlier time" {
-  steps = [watch("a", 1s, timeout: 0s)]
-  expect story(steps + [:at_least(second(3))]) == story(steps + [:at(second(3))])
-  expect after(steps + [:at_least(second(100_001))]) fails Refusal.too_many_rounds(_, _)
-
-  unmoved = after(steps + [:at_least(second(each(0, -1, -60_000_000_000)))])
-  expect unmoved.store.now == second(0) and unmoved.events == after(steps).events
-}
+// All of those together.
 
 test "the engine agrees with the model after every step" (seed: u64) {
   var rng = random.new(seed), engine = new_engine()

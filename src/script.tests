@@ -37,25 +37,6 @@ test "the steps of one line, among comments, blank lines and CR LF" {
   expect steps(script) == expected
 }
 
-test "a decide block" {
-  needs: Needs = [Need { sensor: "battery", max_age: 5m }, Need { sensor: "grid", max_age: 10s }]
-  conditions: List<Condition> = [
-    Condition { sensor: "grid", comparison: :below, limit: 180 },
-    Condition { sensor: "battery", comparison: :at_most, limit: 30.5 },
-  ]
-  policy = Policy { rules: [Rule { action: "run", conditions }], otherwise: "rest" }
-  question = Question { name: "evening", demand: Demand { needs, max_apart: 20s }, policy }
-  expect steps(block) == [:decide(Plan { question, takes: 1.5s, timeout: 2m })]
-  expect mistake("decide a\nneed grid within 1s\ntimeout 0s\notherwise rest\nend\n") == "no mistake"
-}
-
-test "`apart` and `takes` are 0s if they're left out" {
-  expect steps("decide a\nneed grid within 1s\ntimeout 5s\notherwise rest\nend\n")
-      is [:decide(plan)]
-    and plan.question.demand.max_apart == 0s
-    and plan.takes == 0s
-}
-
 test "what's finer than a microsecond is dropped from a time, and refused in a duration" {
   expect steps("at 1970-01-01T00:00:01.0000009Z\n") == [:at(second(1))]
   expect mistake("wait 1999ns\n") == "1: a duration can't be finer than a microsecond"
@@ -116,6 +97,25 @@ test "a mistake in a range" {
     == "1: a name can't have a control character"
 }
 
+test "a decide block" {
+  needs: Needs = [Need { sensor: "battery", max_age: 5m }, Need { sensor: "grid", max_age: 10s }]
+  conditions: List<Condition> = [
+    Condition { sensor: "grid", comparison: :below, limit: 180 },
+    Condition { sensor: "battery", comparison: :at_most, limit: 30.5 },
+  ]
+  policy = Policy { rules: [Rule { action: "run", conditions }], otherwise: "rest" }
+  question = Question { name: "evening", demand: Demand { needs, max_apart: 20s }, policy }
+  expect steps(block) == [:decide(Plan { question, takes: 1.5s, timeout: 2m })]
+  expect mistake("decide a\nneed grid within 1s\ntimeout 0s\notherwise rest\nend\n") == "no mistake"
+}
+
+test "`apart` and `takes` are 0s if they're left out" {
+  expect steps("decide a\nneed grid within 1s\ntimeout 5s\notherwise rest\nend\n")
+      is [:decide(plan)]
+    and plan.question.demand.max_apart == 0s
+    and plan.takes == 0s
+}
+
 fn with_edit(from: Str, to: Str) -> Text { mistake(block.replace(from, to)) }
 
 test "a mistake in a block" {
@@ -131,6 +131,34 @@ test "a mistake in a block" {
   expect with_edit("<=", "=<") == "7: expected <, <=, =, >= or >, but found =<"
   expect with_edit("then run", "then run now") == "7: an action is one word"
   expect with_edit(each("and", "run"), "") == "7: expected `if SENSOR < VALUE and ... then ACTION`"
+}
+
+test "a block that's refused is reported at its first line" {
+  expect each_step("\n{block}", _ => fail Refusal.name_in_use("evening")) fails Mistake {
+    line: 2,
+    message: "there's already a decision named evening",
+  }
+}
+
+type Seconds = Int where 0 <= it <= 5
+
+test "a block is accepted just if it can commit, given new readings as it begins" (
+  ages: (Seconds, Seconds),
+  takes: Seconds,
+  timeout: Seconds,
+) {
+  head = each("decide a", "watch a\nevery 1m")
+  lines = "need battery within {ages.0}s\nneed grid within {ages.1}s\napart 0s\notherwise rest\n"
+  block_that_takes = "{head}\ntakes {takes}s\n{lines}timeout {timeout}s\nend\n"
+
+  // To try even a block that's refused, its work is put in after it has been read.
+  var step = steps(block_that_takes.replace("takes {takes}s", ""))[0]
+  if edit step is :decide(plan) { plan.takes = 1s * takes }
+  if edit step is :watch(watch) { watch.plan.takes = 1s * takes }
+
+  var engine = new_engine()
+  for one in steps("reading battery 1\nreading grid 1\n") + [step, :wait(10s)] { engine.apply(one) }
+  expect (mistake(block_that_takes) == "no mistake") == (engine.store.decisions.size == 1)
 }
 
 fn watch_with(lines: Str) -> Text { block.replace("decide evening\n", "watch evening\n{lines}") }
@@ -273,37 +301,9 @@ test "a step whose last line is cut off isn't tried" {
     and found == Mistake { line, message: cut_off }
 }
 
-test "a block that's refused is reported at its first line" {
-  expect each_step("\n{block}", _ => fail Refusal.name_in_use("evening")) fails Mistake {
-    line: 2,
-    message: "there's already a decision named evening",
-  }
-}
-
 test "a damaged script doesn't panic" (position: u16, new_byte: u8?) {
   var script = concat(["at 2027-01-07T18:00:00Z\nreading a 1 taken 2027-01-07T17:00:00Z\n", block])
   index = Int(position) % script.size
   if new_byte is some(byte) { script[index] = byte } else { script.truncate(index) }
   _ = mistake(script)
-}
-
-type Seconds = Int where 0 <= it <= 5
-
-test "a block is accepted just if it can commit, given new readings as it begins" (
-  ages: (Seconds, Seconds),
-  takes: Seconds,
-  timeout: Seconds,
-) {
-  head = each("decide a", "watch a\nevery 1m")
-  lines = "need battery within {ages.0}s\nneed grid within {ages.1}s\napart 0s\notherwise rest\n"
-  block_that_takes = "{head}\ntakes {takes}s\n{lines}timeout {timeout}s\nend\n"
-
-  // To try even a block that's refused, its work is put in after it has been read.
-  var step = steps(block_that_takes.replace("takes {takes}s", ""))[0]
-  if edit step is :decide(plan) { plan.takes = 1s * takes }
-  if edit step is :watch(watch) { watch.plan.takes = 1s * takes }
-
-  var engine = new_engine()
-  for one in steps("reading battery 1\nreading grid 1\n") + [step, :wait(10s)] { engine.apply(one) }
-  expect (mistake(block_that_takes) == "no mistake") == (engine.store.decisions.size == 1)
 }

@@ -27,24 +27,19 @@ const earlier = """
 const append = "at 2027-01-07T18:00:10Z\nreading battery 40\nwait 1s\n"
 const compact = "{append}cleanup 0s\n"
 
-fn with_scripts(scene: fn()) {
-  with_tool(
-    [
-      ("earlier", earlier),
-      ("append", append),
-      ("compact", compact),
-      ("solar", "reading solar 5\n"),
-      ("later", later),
-      ("stop", "unwatch gen\n"),
-      ("mend", mend),
-      ("finish", "wait 5s\n"),
-    ],
-    scene,
-  )
+fn with_scripts(more: [(Str, [u8])] = [], scene: fn()) {
+  var files: List<(Str, [u8])> = [
+    ("earlier", earlier),
+    ("append", append),
+    ("compact", compact),
+    ("solar", "reading solar 5\n"),
+  ]
+  files.extend(more)
+  with_tool(files, scene)
 }
 
-fn with_store(scene: fn()) {
-  with_scripts(() => {
+fn with_store(more: [(Str, [u8])] = [], scene: fn()) {
+  with_scripts(more, () => {
     expect run_command("run home earlier").exit_code == 0
     scene()
   })
@@ -165,7 +160,7 @@ const later = "at 2027-01-07T18:00:20Z\nwait 1s\n"
 const watch_reads: List<Text> = ["status home", "decisions home", "switches home"]
 
 fn with_watch(scene: fn()) {
-  with_store(() => {
+  with_store([("later", later), ("stop", "unwatch gen\n")], () => {
     expect run_command("run home", input: watch).stdout.contains("gen switched to run")
     scene()
   })
@@ -215,7 +210,7 @@ const mend = """
   """
 
 fn with_false_reading(scene: fn()) {
-  with_store(() => {
+  with_store([("mend", mend), ("finish", "wait 5s\n")], () => {
     expect run_command("run home", input: misled).stdout.contains("third picked load=0")
     scene()
   })
