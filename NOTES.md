@@ -101,9 +101,6 @@ None.
 - A log may be a relative symbolic link that leads straight to a file in or below the folder, with
   no `..` and no other link on the way. Any other link is refused with 2, even one whose full path
   leads into the folder. The manifest can't be a link at all.
-- If something else changes the manifest between a run's load and its save, as putting a backup's
-  files in the folder does, the run exits with 2 and saves nothing. Files that are put there during
-  the save itself aren't noticed, so restore a backup by replacing the whole folder.
 - A damaged store is refused by every command, and isn't repaired. One whose checksums are right is
   damaged too if it fails a check that README.md lists.
 - If an old log can't be removed after a cleanup, the run warns and succeeds, and the next one

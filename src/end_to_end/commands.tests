@@ -4,7 +4,7 @@ import ./tool {
   block, cut_off_at, evening, evening_output, mistake_at, reads, run_script, with_tool,
 }
 
-test "the example, from a file or from standard input" with scenarios {
+test "the evening's example, from a file or from standard input" with scenarios {
   with_tool([("evening", evening)], () => {
     result = if each(true, false) {
       run_command("run home evening")
@@ -13,6 +13,25 @@ test "the example, from a file or from standard input" with scenarios {
     }
 
     expect result == CommandResult { stdout: evening_output }
+  })
+}
+
+const readme: [u8] = embed "../../README.md"
+const generator: [u8] = embed "../../examples/generator.txt"
+
+// Whether the README has just these lines in one of its indented blocks.
+fn readme_shows(text: Str) -> Bool {
+  indented = text.lines().map(line => if line.is_empty() { "\n" } else { "    {line}\n" })
+  readme.contains("\n\n{indented.join("")}\n")
+}
+
+test "the README's example runs as it's shown" with scenarios {
+  expect readme_shows(generator.utf8_lossy())
+  with_tool([("generator", generator)], () => {
+    for arguments in ["run home generator", "switches home", "decisions home gen#1"] {
+      result = run_command(arguments)
+      expect result.exit_code == 0 and readme_shows(result.stdout)
+    }
   })
 }
 
