@@ -51,11 +51,7 @@ pub type Engine {
   // then, or one of its readings has been removed. `stores_after` says which steps can do that.
   claim every pub method { @keeps_good_sets_of(old self) }
   // A transaction stays open until it commits or reaches its deadline, and never commits after it.
-  claim every pub method {
-    every transaction in (old self).open {
-      @accounts_for(transaction.question, transaction.deadline)
-    }
-  }
+  claim every pub method { @accounts_for_all_of(old self) }
 
 // Nothing is overdue, each name is free to commit under, and only age can spoil a set that's being
 // worked on. So no work goes on with a fresh reading that a cleanup has removed.
@@ -120,6 +116,10 @@ spec fn Engine.keeps_good_sets_of(self, before: Engine) -> Bool {
           and decision.committed == attempt.ends)
     }
   }
+}
+
+spec fn Engine.accounts_for_all_of(self, before: Engine) -> Bool {
+  every transaction in before.open { @accounts_for(transaction.question, transaction.deadline) }
 }
 
 // The transaction has committed by its deadline, is still open, or has reached that deadline.

@@ -173,9 +173,8 @@ pub fn Transaction.settle(edit self, edit store: Store, edit events: List<Event>
       return :committed(decision)
     }
 
-    // Only expiry can spoil a set that was picked.
     expired = @question.demand.expired(attempt.evidence, store.now)
-    prove not expired.is_empty()
+    prove not expired.is_empty()  // Only expiry can spoil a set that was picked.
     note(edit events, store.now, :expired(@question.name, expired))
     @start(store, edit events)
     return :started_again

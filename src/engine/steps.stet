@@ -50,6 +50,12 @@ pub fn Engine.apply(edit self, step: Step) {
     }
   }
 
+  // This gives `follows` the transactions to carry over, for a step that moves the clock.
+  prove every transaction in @open {
+    @accounts_for(transaction.question, transaction.deadline)
+      and not @watches.reserves(transaction.question.name)
+  }
+
   match step {
     :at(moment) => @jump_to(moment)
     :at_least(moment) => if moment > @store.now { @jump_to(moment) }
@@ -68,13 +74,11 @@ pub fn Engine.apply(edit self, step: Step) {
   spec midway = self
   prove midway.has_best_sets_since(old self)
   prove midway.keeps_good_sets_of(old self)
+  prove midway.accounts_for_all_of(old self)
 
   // No round can take the name of a transaction that was open, even once that has timed out.
   prove every transaction in (old self).open {
-    midway.accounts_for(transaction.question, transaction.deadline)
-      and not midway.watches.reserves(transaction.question.name)
-  } by {
-    cases step
+    not midway.watches.reserves(transaction.question.name)
   }
 
   @run_until(@store.now)
@@ -84,6 +88,7 @@ pub fn Engine.apply(edit self, step: Step) {
 
 fn Engine.decide(edit self, plan: Plan) {
   require not @watches.reserves(plan.question.name)  // A script can't write such a name.
+  claim @accounts_for_all_of(old self)
   claim if (old self).misses_no_lasting_set() { @misses_no_lasting_set() }
 
   name = plan.question.name
@@ -124,6 +129,7 @@ fn Engine.receive(edit self, reading: Reading) {
   claim if (old self).waits_only_without_set() { @waits_only_without_set() }
   claim if (old self).misses_no_lasting_set() { @misses_no_lasting_set() }
   claim @has_best_sets_since(old self)
+  claim @accounts_for_all_of(old self)
   claim @open.size == old @open.size
     and every i, before in old @open { @open[i].replaces_only_expiring_set(before, @store) }
 
@@ -154,6 +160,7 @@ fn Engine.clean_up(edit self, max_age: Span) {
   }
 
   claim if (old self).misses_no_lasting_set() { @misses_no_lasting_set() }
+  claim @accounts_for_all_of(old self)
 
   now = @store.now
   removed = @store.clean_up(
@@ -181,6 +188,7 @@ fn Engine.clean_up_range(edit self, range: SensorRange) {
   claim if (old self).waits_only_without_set() { @waits_only_without_set() }
   claim if (old self).misses_no_lasting_set() { @misses_no_lasting_set() }
   claim @has_best_sets_since(old self)
+  claim @accounts_for_all_of(old self)
   claim @keeps_good_sets_of(old self)
 
   was_stored = @open.map(transaction => transaction.stored_evidence(@store))
