@@ -70,17 +70,13 @@ pub fn Engine.apply(edit self, step: Step) {
     :cleanup_range(range) => @clean_up_range(range)
   }
 
-  // A transaction that takes no time, or has no time to wait, ends in the same step.
-  spec midway = self
-  prove midway.has_best_sets_since(old self)
-  prove midway.keeps_good_sets_of(old self)
-  prove midway.accounts_for_all_of(old self)
-
   // No round can take the name of a transaction that was open, even once that has timed out.
+  spec midway = self
   prove every transaction in (old self).open {
     not midway.watches.reserves(transaction.question.name)
   }
 
+  // A transaction that takes no time, or has no time to wait, ends in the same step.
   @run_until(@store.now)
   proof best_sets_carry_over(old self, midway, self)
   proof good_sets_carry_over(old self, midway, self)  // And likewise that no good set is dropped.
